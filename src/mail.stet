@@ -1,0 +1,9 @@
+// What the server has to tell its visitors. A visitor is one connection.
+
+pub type VisitorId = distinct Int
+
+// One or more lines, without the last newline.
+pub data Letter { to: VisitorId, text: Text }
+
+// A command that's turned down changes nothing, and only its sender hears why.
+pub data Refused { reason: Text }

@@ -1,0 +1,77 @@
+// Handles one connection. Everything that a visitor is told goes through their outbox, so replies
+// and news stay in order, and a slow reader doesn't hold up the others.
+import net
+import shared_state { Tx }
+import server/listener
+import ./courthouse { Courthouse, Shared }
+import ./mail { VisitorId }
+import ./protocol { Command }
+
+const max_line_size = 512
+
+const greeting = """
+  Welcome to the Court of Reversals.
+  Type `join COURT NAME` to take a seat, as in `join garden Ann`, or `help`.
+  """
+
+const help = """
+  join COURT NAME      take a seat in a court, which opens if it's new
+  help                 show this list
+  quit                 hang up
+  """
+
+pub const options: listener.Options = listener.Options { idle_timeout: 10m, shutdown_timeout: 4s }
+
+// However the connection ends, even in a panic, its Visit is dropped, and that runs the cleanup.
+unique type Visit { id: VisitorId } cleanup disconnect(id)
+
+fn disconnect(id: VisitorId) {
+  shared_state.change(Shared, (house, tx) => house.disconnect(edit tx, id))
+}
+
+pub fn handle_connection(edit connection: listener.Connection) {
+  visit = Visit { id: shared_state.change(Shared, (house, _) => house.admit()) }
+  tell(visit.id, greeting)
+  loop {
+    outbox = shared_state.change(Shared, (house, _) => house.take_outbox(visit.id))
+    connection.send(outbox.text)
+    if outbox.is_last { return }
+
+    connection.mark_idle()  // A shutdown doesn't wait for a connection that is between commands.
+    line = connection.read_line_or(
+      max_line_size,
+      courthouse.bell(visit.id),
+      () => shared_state.read(Shared, house => house.has_mail(visit.id)),
+    ) else continue
+
+    obey(visit.id, line) catch refused { tell(visit.id, "Refused: {refused.reason}") }
+  }
+}
+
+fn tell(id: VisitorId, text: Str) {
+  shared_state.change(Shared, (house, tx) => house.tell(edit tx, id, text))
+}
+
+fn obey(id: VisitorId, line: [u8]) {
+  command = protocol.parse(line) else return
+  shared_state.change(Shared, (house, tx) => run(edit house, edit tx, id, command))
+}
+
+fn run(edit house: Courthouse, edit tx: Tx, id: VisitorId, command: Command) {
+  match command {
+    :help => house.tell(edit tx, id, help)
+    :quit => house.dismiss(edit tx, id, "Good day.")
+    :join(court, judge) => house.join(edit tx, id, court, judge)
+  }
+}
+
+// The listener calls this whenever a connection ends, unless handle_connection returned normally.
+pub fn send_goodbye(socket: net.Conn, reason: listener.EndReason) {
+  match reason {
+    :full => _ = Net.write(socket, "The courthouse is full. Try again later.\n")
+    :idle => _ = Net.write(socket, "You dozed off, and the usher has shown you out.\n")
+    :too_long => _ = Net.write(socket, "That line was over {max_line_size} bytes. Good day.\n")
+    :draining => _ = Net.write(socket, "The courthouse is closing.\n")
+    :stopped(_) | :closed | :aborted => {}
+  }
+}
