@@ -4,15 +4,24 @@ import ./facts { Facts, Side, is_at_least_as_strong, is_no_weaker }
 // Rulings are numbered from 1, in the order that they were made.
 pub type Number = Int where it >= 1
 
-pub data Ruling { facts: Facts, winner: Side }
+pub data Ruling { facts: Facts, winner: Side, overturned_by: Number? = none }
 
-// For claims: the ruling, if it stands, requires this side to win a case with these facts.
+pub fn Ruling.stands(self) -> Bool { @overturned_by is none }
+
+// For claims: the ruling requires this side to win a case with these facts.
 pub spec fn demands(ruling: Ruling, facts: Facts, side: Side) -> Bool {
-  ruling.winner == side and is_no_weaker(facts, ruling.facts, side)
+  ruling.stands() and ruling.winner == side and is_no_weaker(facts, ruling.facts, side)
+}
+
+// For claims: every ruling is still under its number, with its facts and its winner.
+pub spec fn keeps_rulings(before: [Ruling], after: [Ruling]) -> Bool {
+  before.size <= after.size and every at, ruling in before {
+    identical(after[at].facts, ruling.facts) and after[at].winner == ruling.winner
+  }
 }
 
 pub type Record { pub readonly rulings: List<Ruling> = [] }
-  // **Consistency.** No two rulings demand opposite results for any case, heard or not.
+  // **Consistency.** No two standing rulings demand opposite results for any case, heard or not.
   claim every a in @rulings {
     every b in @rulings {
       every facts: Facts {
@@ -20,28 +29,42 @@ pub type Record { pub readonly rulings: List<Ruling> = [] }
       }
     }
   }
+  // What overturned a ruling is in the record too, and went to the other side.
+  claim every ruling in @rulings {
+    if ruling.overturned_by is some(number) {
+      number <= @rulings.size and @rulings[number - 1].winner != ruling.winner
+    }
+  }
+  // **Permanence.** Nothing removes, renumbers or rewrites a ruling.
+  claim every method { keeps_rulings(old @rulings, @rulings) }
 
 pub fn Record.new() -> Record { Record {} }
 
-// Returns the rulings that require `side` to win a case with these facts, oldest first.
-pub fn Record.precedents_for(self, side: Side, facts: Facts) -> List<Number> {
-  claim every number: Number {
-    result.has(number) == (number <= @rulings.size and demands(@rulings[number - 1], facts, side))
-  }
+pub fn Record.ruling(self, number: Number) -> read Ruling { @rulings[number - 1] }
 
+fn Record.numbers_where(self, matches: fn(Ruling) -> Bool) -> List<Number> {
   var numbers = List<Number>()
   for at, ruling in @rulings {
-    if ruling.winner == side and is_at_least_as_strong(facts, ruling.facts, side) {
-      numbers.push(at + 1)
-    }
+    if matches(ruling) { numbers.push(at + 1) }
   }
 
   numbers
 }
 
+// Returns the standing rulings that require `side` to win a case with these facts, oldest first.
+pub fn Record.precedents_for(self, side: Side, facts: Facts) -> List<Number> {
+  claim every number: Number {
+    result.has(number) == (number <= @rulings.size and demands(@rulings[number - 1], facts, side))
+  }
+
+  @numbers_where(ruling => {
+    ruling.stands() and ruling.winner == side and is_at_least_as_strong(facts, ruling.facts, side)
+  })
+}
+
 pub data Contradiction { precedents: List<Number> }
 
-// Enters a ruling, unless a precedent is against it.
+// Enters a ruling, unless a standing precedent is against it.
 pub fn Record.rule(edit self, facts: Facts, winner: Side) fails Contradiction {
   claim fails == any ruling in old @rulings { demands(ruling, facts, winner.opponent()) }
   claim if fails { identical(self, old self) }
@@ -54,4 +77,85 @@ pub fn Record.rule(edit self, facts: Facts, winner: Side) fails Contradiction {
   precedents = @precedents_for(winner.opponent(), facts)
   if not precedents.is_empty() { fail Contradiction { precedents } }
   @rulings.push(Ruling { facts, winner })
+}
+
+spec fn is_freed(rulings: [Ruling], ruling: Ruling, fallen: [Number]) -> Bool {
+  ruling.overturned_by is some(displacer) and fallen.has(displacer) and every at, other in rulings {
+    if demands(other, ruling.facts, ruling.winner.opponent()) { fallen.has(at + 1) }
+  }
+}
+
+// Returns the rulings that would stand again if these fell: those that they displaced, and that no
+// other standing ruling contradicts.
+fn Record.revived_without(self, fallen: [Number]) -> List<Number> {
+  claim every number: Number {
+    result.has(number)
+      == (number <= @rulings.size and is_freed(@rulings, @rulings[number - 1], fallen))
+  }
+
+  @numbers_where(ruling => {
+    ruling.overturned_by is some(displacer)
+      and fallen.has(displacer)
+      and @precedents_for(ruling.winner.opponent(), ruling.facts).all(number => fallen.has(number))
+  })
+}
+
+pub data Reversal { overturned: List<Number> = [], revived: List<Number> = [] }
+
+// Enters a ruling, and overturns every standing precedent that's against it.
+pub fn Record.overturn(edit self, facts: Facts, winner: Side) -> Reversal {
+  spec before = old @rulings
+
+  claim @rulings.size == before.size + 1 and @rulings[before.size] == Ruling { facts, winner }
+
+  // **Overturning.** A standing ruling falls exactly when it's in the way.
+  claim result.overturned == old @precedents_for(winner.opponent(), facts)
+  claim every at, ruling in before {
+    if ruling.stands() {
+      @rulings[at].stands() != demands(ruling, facts, winner.opponent())
+    }
+  }
+
+  // **Revival.** An overturned ruling stands again exactly when what displaced it has just fallen,
+  // and nothing that now stands contradicts it.
+  claim every at, ruling in before {
+    if ruling.overturned_by is some(displacer) {
+      @rulings[at].stands()
+        == (result.overturned.has(displacer)
+          and not any other in @rulings { demands(other, ruling.facts, ruling.winner.opponent()) })
+    }
+  }
+
+  // The record says truly what displaced each ruling, and the result says what was revived.
+  claim every at, ruling in before {
+    if @rulings[at].overturned_by is some(displacer) {
+      displacer == (ruling.overturned_by else before.size + 1)
+    }
+  }
+
+  claim every number: Number {
+    result.revived.has(number)
+      == (number <= before.size and not before[number - 1].stands() and @ruling(number).stands())
+  }
+
+  overturned = @precedents_for(winner.opponent(), facts)
+  revived = @revived_without(overturned)
+  new_number = @rulings.size + 1
+  set_overturned_by(edit @rulings, overturned, new_number)
+  set_overturned_by(edit @rulings, revived, none)
+  @rulings.push(Ruling { facts, winner })
+  Reversal { overturned, revived }
+}
+
+fn set_overturned_by(edit rulings: [Ruling], numbers: [Number], displacer: Number?) {
+  claim every at, ruling in old rulings {
+    identical(rulings[at].facts, ruling.facts)
+      and rulings[at].winner == ruling.winner
+      and rulings[at].overturned_by
+        == if numbers.has(at + 1) { displacer } else { ruling.overturned_by }
+  }
+
+  for at, edit ruling in rulings {
+    if numbers.has(at + 1) { ruling.overturned_by = displacer }
+  }
 }

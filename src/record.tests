@@ -19,3 +19,53 @@ test "a case that's weaker for the earlier winner can go either way" {
   record.rule(with_facts([:night, :custom]), :plaintiff)
   record.rule(with_facts([:night, :custom, :apology]), each(Side.all))
 }
+
+// ## Overturning
+
+fn Record.standing(self) -> List<Number> { @numbers_where(ruling => ruling.stands()) }
+
+test "an overturned ruling keeps its number, and binds nobody" {
+  var record = Record()
+  record.rule(with_facts([:night, :custom]), :plaintiff)
+  record.rule(with_facts([:warned, :custom]), :plaintiff)
+  expect record.overturn(with_facts([:night, :warned, :custom]), :defendant)
+    == Reversal { overturned: [1, 2] }
+  expect record.ruling(1)
+    == Ruling { facts: with_facts([:night, :custom]), winner: :plaintiff, overturned_by: 3 }
+  expect record.precedents_for(:plaintiff, with_facts([:night, :custom])) == []
+}
+
+test "a feud over the same facts revives each side's rulings in turn" {
+  var record = Record()
+  facts = with_facts([:night, :custom])
+  record.rule(facts, :plaintiff)
+  expect record.overturn(facts, :defendant) == Reversal { overturned: [1] }
+  expect record.overturn(facts, :plaintiff) == Reversal { overturned: [2], revived: [1] }
+  expect record.overturn(facts, :defendant) == Reversal { overturned: [1, 3], revived: [2] }
+  expect record.standing() == [2, 4]
+}
+
+test "a ruling isn't revived while another contradicts it, or when that one falls" {
+  var record = Record()
+  record.rule(with_facts([:night, :custom]), :plaintiff)
+  _ = record.overturn(with_facts([:night, :warned, :custom]), :defendant)
+  record.rule(with_facts([:night, :damage, :custom]), :defendant)
+
+  expect record.overturn(with_facts([:night, :warned, :custom]), :plaintiff)
+    == Reversal { overturned: [2] }
+  expect record.overturn(with_facts([:night, :damage, :custom]), :plaintiff)
+    == Reversal { overturned: [3] }
+  expect record.standing() == [4, 5]
+}
+
+test "whatever is overturned, none of the 64 possible cases is bound both ways" (
+  steps: List<(Facts, Side)>,
+) {
+  var record = Record()
+  for (facts, winner) in steps { _ = record.overturn(facts, winner) }
+
+  for bits in 0..64 {
+    facts = with_facts(Fact.all.filter(fact => ((bits >> Int(fact)) & 1) == 1))
+    expect Side.all.any(side => record.precedents_for(side, facts).is_empty())
+  }
+}
