@@ -1,0 +1,13 @@
+test "every villager sues and is sued equally often, and every case has two sides" (seed: Int) {
+  var rng = random.new(seed)
+  cast = Villager.all[..each(6, 8, 10)]
+  cases = deal(edit rng, cast, 3)
+
+  expect cases.size == 3 * cast.size
+  for side in Side.all {
+    expect cast.all(villager => cases.count(case => case.party(side) == villager) == 3)
+    expect cases.all(case => case.facts.any(fact => fact.favors == side))
+  }
+
+  expect cases.all(case => case.plaintiff != case.defendant)
+}
