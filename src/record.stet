@@ -57,6 +57,8 @@ pub fn Record.precedents_for(self, side: Side, facts: Facts) -> List<Number> {
     result.has(number) == (number <= @rulings.size and demands(@rulings[number - 1], facts, side))
   }
 
+  claim result.size == @rulings.count(ruling => demands(ruling, facts, side))
+
   @numbers_where(ruling => {
     ruling.stands() and ruling.winner == side and is_at_least_as_strong(facts, ruling.facts, side)
   })

@@ -1,0 +1,133 @@
+// The public part of a game: whose turn it is, the docket, the record and the judges' reputations.
+// It knows nothing of clients, so nothing that's worked out from a Game can give them away.
+import ./cases { Case }
+import ./facts { Side }
+import ./record { Number, Record, Reversal, demands, keeps_rulings }
+
+pub const docket_size = 3
+pub const starting_reputation = 2
+
+// A judge's place in the order of turns, from 0.
+pub type Seat = Size
+
+pub data Judge { name: Text, reputation: Int = starting_reputation }
+
+// The case behind a ruling, and whose turn it was.
+pub data Hearing { case: Case, seat: Seat }
+
+pub type Game {
+  pub readonly judges: List<Judge>,
+  pub readonly record: Record = Record(),
+  pub readonly hearings: List<Hearing> = [],
+  pending: List<Case>,  // Only the first few, which are the docket, may be shown.
+} where judges.size > 0
+  claim every judge in @judges { judge.reputation >= 0 }
+  // Each ruling has its hearing, at the same position, and was made on that case's facts.
+  claim @hearings.size == @record.rulings.size
+  claim every at, hearing in @hearings { hearing.case.facts == @record.rulings[at].facts }
+  claim every method { keeps_rulings(old @record.rulings, @record.rulings) }
+  claim every method {
+    (old @hearings).size <= @hearings.size
+      and every at, hearing in old @hearings { @hearings[at] == hearing }
+  }
+
+pub fn Game.new(names: [Text], take cases: List<Case>) -> Game {
+  require names.size > 0
+
+  Game { judges: names.map(name => Judge { name }), pending: cases }
+}
+
+pub fn Game.is_over(self) -> Bool { @pending.is_empty() }
+
+pub fn Game.case_count(self) -> Int { @hearings.size + @pending.size }
+
+pub fn Game.turn(self) -> Seat { @hearings.size % @judges.size }
+
+// The cases that the sitting judge may choose from.
+pub fn Game.docket(self) -> [Case] { @pending.first_items(docket_size) }
+
+pub fn Game.hearing(self, number: Number) -> read Hearing { @hearings[number - 1] }
+
+// `slot` is a position on the docket. Precedents are only overturned if the judge asks for that.
+pub data Decision { slot: Size, winner: Side, may_overturn: Bool = false }
+
+pub type Objection =
+  | out_of_turn
+  | no_such_case
+  | bound_by(precedents: List<Number>)
+  | cannot_afford(precedents: List<Number>)
+
+// What a decision did. Its ruling is the last in the record.
+pub data Outcome { followed: List<Number>, reversal: Reversal }
+
+// For claims: how many standing rulings require this side to win the case.
+spec fn binding_count(game: Game, case: Case, side: Side) -> Int {
+  game.record.rulings.count(ruling => demands(ruling, case.facts, side))
+}
+
+// Takes a judge's turn. Overturning costs 1 reputation for each precedent, and following earns 1.
+pub fn Game.decide(edit self, seat: Seat, decision: Decision) -> Outcome fails Objection {
+  spec before = old self
+  spec may_hear = seat == before.turn() and decision.slot < before.docket().size
+
+  // **Turns.** Only the sitting judge may rule, and a refusal changes nothing.
+  claim if not may_hear { fails }
+  claim if fails { identical(self, before) }
+
+  // **Precedent.** A ruling against precedent is refused, and the precedents are named, unless the
+  // judge asks to overturn them and can pay. Any other ruling is allowed.
+  claim if may_hear {
+    spec against =
+      before.record.precedents_for(decision.winner.opponent(), before.docket()[decision.slot].facts)
+
+    if against.is_empty()
+        or (decision.may_overturn and against.size <= before.judges[seat].reputation) {
+      succeeds
+    } else if decision.may_overturn {
+      fails :cannot_afford(named) and named == against
+    } else {
+      fails :bound_by(named) and named == against
+    }
+  }
+
+  // **Payment.** The ruling is entered as it was given, at exactly its price.
+  claim if succeeds {
+    spec case = before.docket()[decision.slot]
+    spec cost = binding_count(before, case, decision.winner.opponent())
+    spec earned = min(binding_count(before, case, decision.winner), 1)
+
+    @hearings == before.hearings + [Hearing { case, seat }]
+      and @record.rulings[before.hearings.size].winner == decision.winner
+      and @judges[seat].reputation == before.judges[seat].reputation - cost + earned
+  }
+
+  // No ruling falls for free, and nobody else pays.
+  claim every at, ruling in before.record.rulings {
+    if ruling.stands() and not @record.rulings[at].stands() {
+      decision.may_overturn and @judges[seat].reputation < before.judges[seat].reputation
+    }
+  }
+
+  claim every at, judge in before.judges {
+    if at != seat { @judges[at] == judge }
+  }
+
+  if seat != @turn() { fail Objection.out_of_turn }
+  if decision.slot >= @docket().size { fail Objection.no_such_case }
+  facts = @pending[decision.slot].facts
+  followed = @record.precedents_for(decision.winner, facts)
+
+  var reversal = Reversal {}
+  if decision.may_overturn {
+    against = @record.precedents_for(decision.winner.opponent(), facts)
+    if against.size > @judges[seat].reputation { fail Objection.cannot_afford(against) }
+    reversal = @record.overturn(facts, decision.winner)
+    @judges[seat].reputation -= against.size
+  } else {
+    @record.rule(facts, decision.winner) catch e { fail Objection.bound_by(e.precedents) }
+  }
+
+  if not followed.is_empty() { @judges[seat].reputation += 1 }
+  @hearings.push(Hearing { case: @pending.remove(decision.slot), seat })
+  Outcome { followed, reversal }
+}
