@@ -1,0 +1,75 @@
+// Each judge's secret clients, and the final scores.
+import random { Rng }
+import ./cases { Villager }
+import ./game { Game, Seat }
+
+const clients_each = 2
+
+// The villagers who appear in a game. Every one of them is somebody's client.
+pub fn cast_for(judge_count: Size) -> List<Villager> {
+  copy Villager.all[..clients_each * judge_count]
+}
+
+pub type Clients { by_seat: List<List<Villager>> }
+
+pub fn deal(edit rng: Rng, judge_count: Size) -> Clients {
+  var cast = cast_for(judge_count)
+  rng.shuffle(edit cast)
+  Clients { by_seat: cast.chunks(clients_each).map(pair => pair.sorted_by(client => Int(client))) }
+}
+
+// Until the game is over, only the judge in this seat may be told.
+pub fn Clients.of(self, seat: Seat) -> [Villager] { @by_seat[seat] }
+
+// A point for each standing ruling that one of these villagers won.
+pub fn points(game: Game, villagers: [Villager]) -> Int {
+  claim result
+    == range_list(0, game.hearings.size).count(at => is_standing_win(game, at, villagers))
+
+  var total = 0
+  for at, ruling in game.record.rulings {
+    if ruling.stands() and villagers.has(game.hearings[at].case.party(ruling.winner)) { total += 1 }
+  }
+
+  total
+}
+
+spec fn is_standing_win(game: Game, at: Int, villagers: [Villager]) -> Bool {
+  ruling = game.record.rulings.get(at) else return false
+  hearing = game.hearings.get(at) else return false
+  ruling.overturned_by is none
+    and ((ruling.winner is :plaintiff and villagers.has(hearing.case.plaintiff))
+      or (ruling.winner is :defendant and villagers.has(hearing.case.defendant)))
+}
+
+pub data Score { seat: Seat, clients: List<Villager>, points: Int, reputation: Int }
+
+// Points decide, and unspent reputation breaks a tie.
+pub fn Score.beats(self, other: Score) -> Bool {
+  (@points, @reputation) > (other.points, other.reputation)
+}
+
+// Reveals every judge's clients and score, in the order of seats, but only once the game is over.
+pub fn Clients.final_scores(self, game: Game) -> List<Score>? {
+  require @by_seat.size == game.judges.size
+
+  claim (result is not none) == game.is_over()
+  claim if result is some(scores) {
+    scores.size == game.judges.size and every seat, score in scores {
+      score.seat == seat and score.clients == @of(seat) and score.points == points(game, @of(seat))
+    }
+  }
+
+  if not game.is_over() { return none }
+  List.filled_by(game.judges.size, seat => Score {
+    seat,
+    clients: copy @of(seat),
+    points: points(game, @of(seat)),
+    reputation: game.judges[seat].reputation,
+  })
+}
+
+// The judges whom nobody beats.
+pub fn winners(scores: [Score]) -> List<Score> {
+  scores.filter(score => not scores.any(other => other.beats(score)))
+}
