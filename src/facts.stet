@@ -8,13 +8,13 @@ pub table Side.opponent(self) -> Side {
   :defendant => :plaintiff
 }
 
-pub table Fact | favors: Side {
-  night        | :plaintiff
-  warned       | :plaintiff
-  damage       | :plaintiff
-  custom       | :defendant
-  provoked     | :defendant
-  apology      | :defendant
+pub table Fact | favors: Side | label: Str {
+  night        | :plaintiff   | "dead of night"
+  warned       | :plaintiff   | "fair warning"
+  damage       | :plaintiff   | "ruined marrow"
+  custom       | :defendant   | "ancient custom"
+  provoked     | :defendant   | "provocation"
+  apology      | :defendant   | "apology cake"
 }
 
 pub type Facts = Set<Fact>

@@ -1,0 +1,121 @@
+// How the court puts things. Cases on the docket have letters, and rulings have numbers.
+import ./cases { Case, Villager }
+import ./clients { Score }
+import ./facts { Fact, Facts, Side }
+import ./game { Game, Outcome }
+import ./record { Number }
+
+// Joins items as "a, b and c".
+pub fn series(items: [Text]) -> Text {
+  if items.size < 2 { return items.join("") }
+  "{items[..items.size - 1].join(", ")} and {items[items.size - 1]}"
+}
+
+pub fn villagers(group: [Villager]) -> Text { series(group.map(villager => "{villager.title}")) }
+
+fn title(case: Case) -> Text { "{case.plaintiff.title} v. {case.defendant.title}" }
+
+fn facts_for(side: Side, facts: Facts) -> Text {
+  Fact.all
+    .filter(fact => fact.favors == side and facts.has(fact))
+    .map(fact => fact.label)
+    .join(" + ")
+}
+
+fn numbers(rulings: [Number]) -> Text { series(rulings.map(number => "#{number}")) }
+
+// ## The docket
+
+pub fn docket(game: Game) -> Text {
+  judge = game.judges[game.turn()]
+  progress = "Turn {game.hearings.size + 1} of {game.case_count()}"
+  var lines: List<Text> = [
+    "",
+    "=== {progress}: Judge {judge.name}, reputation {judge.reputation} ===",
+  ]
+  for slot, case in game.docket() {
+    lines.push("{Char(u8('A' + slot))}. {title(case)}, over {case.charge.text}")
+    for side in Side.all {
+      lines.push("     {"for {case.party(side).title}:".pad_end(13)}{facts_for(side, case.facts)}")
+    }
+
+    lines.push("     {binding(game, case)}")
+  }
+
+  lines.join("\n")
+}
+
+fn binding(game: Game, case: Case) -> Text {
+  for side in Side.all {
+    precedents = game.record.precedents_for(side, case.facts)
+    if not precedents.is_empty() {
+      return "BOUND for {case.party(side).title} by {numbers(precedents)}"
+    }
+  }
+
+  "open: no precedent binds it"
+}
+
+// ## Rulings
+
+// A ruling's number and case, and what it decided.
+fn citation(game: Game, number: Number) -> Text {
+  ruling = game.record.ruling(number)
+  winning = facts_for(ruling.winner, ruling.facts)
+  losing = facts_for(ruling.winner.opponent(), ruling.facts)
+  "#{number} {title(game.hearing(number).case)}: {winning} outweighs {losing}"
+}
+
+fn citations(game: Game, label: Str, rulings: [Number]) -> Text {
+  rulings.map(number => "\n  {label} {citation(game, number)}").join("")
+}
+
+// Announces the latest ruling.
+pub fn verdict(game: Game, author: Str, outcome: Outcome) -> Text {
+  number = game.hearings.size
+  winner = game.hearing(number).case.party(game.record.ruling(number).winner)
+  cost = outcome.reversal.overturned.size
+  manner = if cost > 0 {
+    ", and pays {cost} reputation for a REVERSAL"
+  } else if not outcome.followed.is_empty() {
+    ", following {numbers(outcome.followed)}"
+  } else {
+    ", and makes new law"
+  }
+
+  "{author} finds for {winner.title}{manner}."
+    + citations(game, "Entered:   ", [number])
+    + citations(game, "Overturned:", outcome.reversal.overturned)
+    + citations(game, "Revived:   ", outcome.reversal.revived)
+}
+
+// Names the precedents that are in a judge's way, and says what overturning them would cost.
+pub fn precedents_against(game: Game, precedents: [Number]) -> Text {
+  reputation = game.judges[game.turn()].reputation
+  advice = if precedents.size <= reputation {
+    " To pay, type `overturn` in place of `rule`."
+  } else {
+    ""
+  }
+
+  "That contradicts {numbers(precedents)}."
+    + citations(game, "Standing:", precedents)
+    + "\nOverturning costs {precedents.size} reputation, and you have {reputation}.{advice}"
+}
+
+// ## The end
+
+pub fn final_scores(game: Game, scores: [Score]) -> Text {
+  var lines: List<Text> = ["", "=== The court rises, and the clients are revealed ==="]
+  for score in scores.sorted_by(each => (-each.points, -each.reputation)) {
+    wins = score.clients.map(client => "{client.title} ({clients.points(game, [client])})")
+    total = score.points.with_noun("point", "points")
+    lines.push(
+      "Judge {game.judges[score.seat].name}: {total} from {series(wins)}, reputation {score.reputation}"
+    )
+  }
+
+  names = clients.winners(scores).map(score => "Judge {game.judges[score.seat].name}")
+  lines.push("{series(names)} {if names.size == 1 { "wins" } else { "share the win" }}.")
+  lines.join("\n")
+}
