@@ -1,18 +1,29 @@
-// One court: the judges who have joined it, and what each of them is told.
+// One court: the judges who have joined it, their game, and what each of them is told.
 import ./mail { Letter, Refused, VisitorId }
-import ./protocol { Name }
+import ./protocol { Action, Finding, Name }
+import ./session { Session }
 
+const min_judges = 3
 const max_judges = 5
 
 data Member { name: Name, visitor: VisitorId }
 
-pub type Court { name: Name, members: List<Member> = [] }
+// A session that's over is kept until the next one starts.
+pub type Court { name: Name, members: List<Member> = [], session: Session? = none }
 
 pub fn Court.new(name: Name) -> Court { Court { name } }
 
 pub fn Court.is_empty(self) -> Bool { @members.is_empty() }
 
+fn Court.is_playing(self) -> Bool { @session is some(latest) and not latest.game.is_over() }
+
+// ## Coming and going
+
 pub fn Court.join(edit self, visitor: VisitorId, name: Name) -> List<Letter> {
+  if @is_playing() {
+    fail Refused { reason: "That court is in the middle of a game." }
+  }
+
   if @members.size >= max_judges { fail Refused { reason: "That bench is full." } }
   if @members.any(member => member.name.equals_no_case_ascii(name)) {
     fail Refused { reason: "That court already has a judge of that name." }
@@ -20,7 +31,13 @@ pub fn Court.join(edit self, visitor: VisitorId, name: Name) -> List<Letter> {
 
   @members.push(Member { name, visitor })
   bench = @members.map(member => "{member.name}").join(", ")
-  @announce("Judge {name} joins the court of {@name}. On the bench: {bench}.")
+  advice = if @members.size < min_judges {
+    "A game takes {min_judges} to {max_judges} judges."
+  } else {
+    "Type `start` when everyone is here."
+  }
+
+  @announce("Judge {name} joins the court of {@name}. On the bench: {bench}.\n{advice}")
 }
 
 pub fn Court.leave(edit self, visitor: VisitorId) -> List<Letter> {
@@ -33,6 +50,59 @@ fn Court.position_of(self, visitor: VisitorId) -> Size {
     else panic("the courthouse only sends a visitor to their own court")
 }
 
-fn Court.announce(self, text: Str) -> List<Letter> {
-  @members.map(member => Letter { to: member.visitor, text })
+// ## Playing
+
+pub fn Court.act(edit self, visitor: VisitorId, action: Action) -> List<Letter> {
+  name = @members[@position_of(visitor)].name
+  match action {
+    :start => @start()
+    :rule(finding) => @rule(name, finding)
+  }
+}
+
+fn Court.start(edit self) -> List<Letter> {
+  if @is_playing() { fail Refused { reason: "The game has already started." } }
+  if @members.size < min_judges {
+    fail Refused { reason: "A game takes at least {min_judges} judges." }
+  }
+
+  names = @members.map(member => "{member.name}")
+  @begin(Session.deal(names, public_seed: new_seed(), secret_seed: new_seed()))
+}
+
+fn new_seed() -> u64 { Random.bytes(8).load_le64(0) }
+
+fn Court.begin(edit self, take session: Session) -> List<Letter> {
+  briefings = @tell_each(name => session.briefing(name))
+  @session = session
+  briefings + @call_next_case()
+}
+
+fn Court.rule(edit self, name: Name, finding: Finding) -> List<Letter> {
+  verdict = @session_in_play().rule(name, finding)
+  @announce(verdict) + @call_next_case()
+}
+
+fn Court.call_next_case(self) -> List<Letter> {
+  latest = @session else panic("a game has started")
+  @tell_each(name => latest.position(name))
+}
+
+fn Court.session_in_play(edit self) -> edit Session fails Refused {
+  edit latest = @session else fail no_game()
+  if latest.game.is_over() { fail no_game() }
+  latest
+}
+
+fn no_game() -> Refused {
+  Refused { reason: "No game is under way. Type `start` to begin one." }
+}
+
+// ## Letters
+
+fn Court.announce(self, text: Str) -> List<Letter> { @tell_each(_ => text) }
+
+// Sends each judge the text that's written for their name.
+fn Court.tell_each(self, write: fn(Name) -> Text) -> List<Letter> {
+  @members.map(member => Letter { to: member.visitor, text: write(member.name) })
 }

@@ -4,7 +4,7 @@ import shared_state { SharedState, Table, Tx }
 import tasks
 import ./court { Court }
 import ./mail { Letter, Refused, VisitorId }
-import ./protocol { Name }
+import ./protocol { Action, Name }
 
 const max_outbox_size = 64 << 10  // A visitor who falls further behind is disconnected.
 const mail_arrived = tasks.Notify.new()
@@ -55,6 +55,11 @@ pub fn Courthouse.join(edit self, edit tx: Tx, id: VisitorId, name: Name, judge:
   letters = @courts.get_or_insert(name, Court(name)).join(id, judge)
   @visitors.at_to_edit(id).court = name
   @deliver(edit tx, letters)
+}
+
+pub fn Courthouse.act(edit self, edit tx: Tx, id: VisitorId, action: Action) {
+  name = @visitors.at(id).court else fail Refused { reason: "First type `join COURT NAME`." }
+  @deliver(edit tx, @courts.at_to_edit(name).act(id, action))
 }
 
 // ## Mail

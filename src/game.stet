@@ -43,6 +43,8 @@ pub fn Game.case_count(self) -> Int { @hearings.size + @pending.size }
 
 pub fn Game.turn(self) -> Seat { @hearings.size % @judges.size }
 
+pub fn Game.sitting_judge(self) -> read Judge { @judges[@turn()] }
+
 // The cases that the sitting judge may choose from.
 pub fn Game.docket(self) -> [Case] { @pending.first_items(docket_size) }
 

@@ -1,6 +1,7 @@
 // These tests run the real main on a simulated network and clock.
 import tasks
 import server/scenarios { checkpoint, close, send_sigterm, wait, write_bytes }
+import ./facts { Side }
 
 with scenarios
 
@@ -35,8 +36,11 @@ test "judges hear who joins and leaves their own court" {
     expect send("Cy", "join attic Cy").contains("On the bench: Cy.\n")
     close("Bo")
     wait(1s)
-    expect receive("Ann")
-      == "Judge Bo joins the court of garden. On the bench: Ann, Bo.\nJudge Bo has left.\n"
+    expect receive("Ann").lines() == [
+      "Judge Bo joins the court of garden. On the bench: Ann, Bo.",
+      "A game takes 3 to 5 judges.",
+      "Judge Bo has left.",
+    ]
     expect receive("Cy") == ""
   })
 }
@@ -58,6 +62,67 @@ test "of six judges who join at once, five get a seat" {
     replies = simulate(only: [], () => tasks.map_index(6, i => join("judge{i}")))
     expect replies.count(reply => reply.contains("joins the court")) == 5
     expect replies.count(reply => reply.ends_with("Refused: That bench is full.\n")) == 1
+  })
+}
+
+// ## Playing
+
+// Starts a game, and returns the judges in the order of their turns.
+fn start_game(judges: [Str]) -> List<Text> {
+  for judge in judges { _ = join(judge) }
+  opening = send(judges[0], "start")
+  for judge in judges { _ = receive(judge) }
+  between(opening, "in this order: ", ".").split_text(", ").map(name => "{name}")
+}
+
+fn between(text: Str, start: Str, end: Str) -> Text {
+  (text.cut_text(start).1 else panic("no `{start}` in {text}")).cut_text(end).0
+}
+
+test "a game needs three judges, and then shuts its doors" {
+  with_server(() => {
+    expect send("Ann", "start").ends_with("Refused: First type `join COURT NAME`.\n")
+    for judge in ["Ann", "Bo"] { _ = join(judge) }
+    expect send("Bo", "start") == "Refused: A game takes at least 3 judges.\n"
+    expect send("Bo", "rule a plaintiff").starts_with("Refused: No game is under way.")
+    _ = join("Cy")
+    expect send("Cy", "start").contains("=== Turn 1 of 18")
+    expect send("Cy", "start") == "Refused: The game has already started.\n"
+    expect join("Di").ends_with("Refused: That court is in the middle of a game.\n")
+  })
+}
+
+test "judges who follow the precedents that are named play to the end, and can play again" {
+  with_server(() => {
+    order = start_game(["Ann", "Bo", "Cy", "Di", "Ed"][..each(3, 4, 5)])
+    var reply = ""
+    for turn in 0..6 * order.size {
+      judge = order[turn % order.size]
+      expect not reply.contains("The court rises")
+      reply = send(judge, "rule a {Side.all[turn % 2].name}")
+      if reply.contains("Refused: That contradicts #") {
+        reply = send(judge, "rule a {Side.all[turn % 2].opponent().name}")
+        expect reply.contains(", following #")
+      }
+
+      expect reply.contains("Entered:    #{turn + 1} ")
+    }
+
+    expect reply.contains("The court rises")
+    expect send("Ann", "start").contains("=== Turn 1 of ")
+  })
+}
+
+test "when every judge rules twice at once, the rulings are still made in turn" {
+  with_server(() => {
+    order = start_game(["Ann", "Bo", "Cy"])
+    twice = "overturn a plaintiff\noverturn a plaintiff"
+    replies = simulate(only: [], () => tasks.map(order, judge => send(judge, twice)))
+
+    verdicts = replies[0].lines().filter(line => line.contains(" finds for "))
+    expect verdicts.size >= 1
+    expect verdicts.size + replies.sum(reply => reply.count("Refused: It's Judge ")) == 6
+    for turn, line in verdicts { expect line.starts_with("Judge {order[turn % 3]} finds") }
   })
 }
 

@@ -1,4 +1,6 @@
 // Parses the lines that players type. Capitals don't matter.
+import ./cases { Villager }
+import ./facts { Side }
 import ./mail { Refused }
 
 const max_name_size = 16
@@ -7,7 +9,16 @@ const max_name_size = 16
 pub type Name = Text
   where 1 <= it.size <= max_name_size and it.bytes.all(byte => byte.is_letter() or byte.is_digit())
 
-pub type Command = help | quit | join(court: Name, judge: Name)
+// A judge can name the winner, or say which side it is.
+pub type Party = side(Side) | villager(Villager)
+
+// `slot` is the position that the case's letter stands for.
+pub data Finding { slot: Size, winner: Party, may_overturn: Bool }
+
+// What a judge can do inside a court.
+pub type Action = start | rule(Finding)
+
+pub type Command = help | quit | join(court: Name, judge: Name) | act(Action)
 
 // Returns none for a blank line.
 pub fn parse(line: [u8]) -> Command? fails Refused {
@@ -19,6 +30,13 @@ pub fn parse(line: [u8]) -> Command? fails Refused {
     ("quit", []) => :quit
     ("join", [court, judge]) => :join(parse_name(court.lower_ascii()), parse_name(judge))
     ("join", _) => fail usage("join COURT NAME")
+    ("start", []) => :act(:start)
+    ("rule" | "overturn", [letter, winner] | [letter, "for", winner]) => :act(:rule(Finding {
+      slot: parse_letter(letter),
+      winner: parse_party(winner),
+      may_overturn: verb == "overturn",
+    }))
+    ("rule" | "overturn", _) => fail usage("{verb} LETTER WINNER")
     else => fail Refused { reason: "The court doesn't follow. Type `help` for the commands." }
   }
 }
@@ -27,4 +45,19 @@ fn usage(form: Str) -> Refused { Refused { reason: "Type it as `{form}`." } }
 
 fn parse_name(word: Str) -> Name {
   Name.of(word) else fail Refused { reason: "A name is 1 to {max_name_size} letters or digits." }
+}
+
+fn parse_letter(word: Str) -> Size {
+  if word.size != 1 or not word[0].is_letter() {
+    fail Refused { reason: "Give the case's letter from the docket, such as A." }
+  }
+
+  word[0].lower_ascii() - 'a'
+}
+
+fn parse_party(word: Str) -> Party {
+  name = word.lower_ascii()
+  if Side.from_name(name) is some(side) { return :side(side) }
+  :villager(Villager.from_name(name)
+    else fail Refused { reason: "The winner is a villager's name, `plaintiff` or `defendant`." })
 }

@@ -16,6 +16,9 @@ const greeting = """
 
 const help = """
   join COURT NAME      take a seat in a court, which opens if it's new
+  start                begin a game, with 3 to 5 judges
+  rule A Agnes         on your turn, decide case A for Agnes
+  overturn A Agnes     the same, and pay to overturn the precedents in the way
   help                 show this list
   quit                 hang up
   """
@@ -62,6 +65,7 @@ fn run(edit house: Courthouse, edit tx: Tx, id: VisitorId, command: Command) {
     :help => house.tell(edit tx, id, help)
     :quit => house.dismiss(edit tx, id, "Good day.")
     :join(court, judge) => house.join(edit tx, id, court, judge)
+    :act(action) => house.act(edit tx, id, action)
   }
 }
 

@@ -27,7 +27,7 @@ fn numbers(rulings: [Number]) -> Text { series(rulings.map(number => "#{number}"
 // ## The docket
 
 pub fn docket(game: Game) -> Text {
-  judge = game.judges[game.turn()]
+  judge = game.sitting_judge()
   progress = "Turn {game.hearings.size + 1} of {game.case_count()}"
   var lines: List<Text> = [
     "",
@@ -91,7 +91,7 @@ pub fn verdict(game: Game, author: Str, outcome: Outcome) -> Text {
 
 // Names the precedents that are in a judge's way, and says what overturning them would cost.
 pub fn precedents_against(game: Game, precedents: [Number]) -> Text {
-  reputation = game.judges[game.turn()].reputation
+  reputation = game.sitting_judge().reputation
   advice = if precedents.size <= reputation {
     " To pay, type `overturn` in place of `rule`."
   } else {

@@ -1,0 +1,85 @@
+// A game together with its secrets, as the judges see it. A method that takes a judge's name
+// returns text for that judge alone, except that a verdict is for everyone.
+import random
+import ./cases { Case }
+import ./clients { Clients }
+import ./facts { Side }
+import ./game { Decision, Game, Objection, Seat }
+import ./mail { Refused }
+import ./protocol { Finding, Party }
+import ./wording
+
+// With two clients for each judge, this makes six turns each.
+const suits_per_villager = 3
+
+pub type Session { pub readonly game: Game, clients: Clients }
+
+// The clients have a seed of their own, so that the cases say nothing about them.
+pub fn Session.deal(names: [Text], public_seed: u64, secret_seed: u64) -> Session {
+  var public = random.new(public_seed), secret = random.new(secret_seed), order = copy names
+  public.shuffle(edit order)
+  dealt = cases.deal(edit public, clients.cast_for(names.size), suits_per_villager)
+  Session { game: Game(order, dealt), clients: clients.deal(edit secret, names.size) }
+}
+
+fn Session.seat_of(self, name: Str) -> Seat {
+  @game.judges.find_where(judge => judge.name == name)
+    else panic("nobody joins a court during a game")
+}
+
+// ## What a judge is shown
+
+pub fn Session.briefing(self, name: Str) -> Text {
+  order = @game.judges.map(judge => judge.name[..]).join(", ")
+  "\nAll rise! The judges sit in this order: {order}.\n{@own_clients(name)}"
+}
+
+fn Session.own_clients(self, name: Str) -> Text {
+  "Your secret clients are {wording.villagers(@clients.of(@seat_of(name)))}."
+}
+
+// The docket, with a prompt for the sitting judge, or the scores if the game is over.
+pub fn Session.position(self, name: Str) -> Text {
+  if @clients.final_scores(@game) is some(scores) {
+    return "{wording.final_scores(@game, scores)}\nType `start` to play again."
+  }
+
+  docket = wording.docket(@game)
+  if @game.sitting_judge().name != name { return docket }
+  example = "rule A {@game.docket()[0].plaintiff.title}"
+  "{docket}\nYour turn. {@own_clients(name)} Pick a case and a winner, as in `{example}`."
+}
+
+// ## Ruling
+
+// Returns the verdict.
+pub fn Session.rule(edit self, name: Str, finding: Finding) -> Text fails Refused {
+  case = @game.docket().get(finding.slot) else fail @refusal(:no_such_case)
+  decision = Decision {
+    slot: finding.slot,
+    winner: side_of(finding.winner, case),
+    may_overturn: finding.may_overturn,
+  }
+
+  outcome = @game.decide(@seat_of(name), decision) catch objection { fail @refusal(objection) }
+  wording.verdict(@game, "Judge {name}", outcome)
+}
+
+fn side_of(party: Party, case: Case) -> Side {
+  match party {
+    :side(side) => side
+    :villager(villager) => Side.all.first_where(side => case.party(side) == villager)
+      else fail Refused { reason: "{villager.title} isn't a party to that case." }
+  }
+}
+
+fn Session.refusal(self, objection: Objection) -> Refused {
+  Refused {
+    reason: match objection {
+      :out_of_turn => "It's Judge {@game.sitting_judge().name}'s turn."
+      :no_such_case => "No case on the docket has that letter."
+      :bound_by(precedents) | :cannot_afford(precedents) =>
+        wording.precedents_against(@game, precedents)
+    },
+  }
+}
