@@ -1,6 +1,6 @@
 // One court: the judges who have joined it, their game, and what each of them is told.
 import ./mail { Letter, Refused, VisitorId }
-import ./protocol { Action, Finding, Name }
+import ./protocol { Action, Finding, Name, Page }
 import ./session { Session }
 
 const min_judges = 3
@@ -30,14 +30,13 @@ pub fn Court.join(edit self, visitor: VisitorId, name: Name) -> List<Letter> {
   }
 
   @members.push(Member { name, visitor })
-  bench = @members.map(member => "{member.name}").join(", ")
   advice = if @members.size < min_judges {
     "A game takes {min_judges} to {max_judges} judges."
   } else {
     "Type `start` when everyone is here."
   }
 
-  @announce("Judge {name} joins the court of {@name}. On the bench: {bench}.\n{advice}")
+  @announce("Judge {name} joins the court of {@name}. {@roll_call()}\n{advice}")
 }
 
 pub fn Court.leave(edit self, visitor: VisitorId) -> List<Letter> {
@@ -57,7 +56,19 @@ pub fn Court.act(edit self, visitor: VisitorId, action: Action) -> List<Letter> 
   match action {
     :start => @start()
     :rule(finding) => @rule(name, finding)
+    :show(page) => [Letter { to: visitor, text: @page(name, page) }]
+    :say(remark) => @announce("{name} says: {remark}")
   }
+}
+
+fn Court.page(self, name: Name, page: Page) -> Text {
+  if page is not :bench { return (@session else fail no_game()).page(name, page) }
+  latest = @session else return @roll_call()
+  "{@roll_call()}\n{latest.page(name, page)}"
+}
+
+fn Court.roll_call(self) -> Text {
+  "On the bench: {@members.map(member => "{member.name}").join(", ")}."
 }
 
 fn Court.start(edit self) -> List<Letter> {

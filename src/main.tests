@@ -126,6 +126,78 @@ test "when every judge rules twice at once, the rulings are still made in turn" 
   })
 }
 
+test "an overturned ruling stays in the record under its number" {
+  with_server(() => {
+    order = start_game(["Ann", "Bo", "Cy"])
+    expect send(order[0], "record") == "The record is empty.\n"
+
+    // Each judge overturns what they can afford to, until one has.
+    var verdict = "", turn = 0, entries = List<Text>()
+    while not verdict.contains("REVERSAL") {
+      if turn == 18 {
+        turn = 0
+        entries = []
+        _ = send("Ann", "start")
+      }
+
+      judge =
+        between(send("Ann", "docket").cut_text("=== Turn {turn + 1} ").1 else "", "Judge ", ",")
+      verdict = send(judge, "overturn a {Side.all[turn % 2].name}")
+      if verdict.contains("Refused:") {
+        verdict = send(judge, "rule a {Side.all[1 - turn % 2].name}")
+      }
+
+      turn += 1
+      entries.push("#{turn} {between(verdict, "Entered:    #{turn} ", "\n")}")
+    }
+
+    fallen = between(verdict, "Overturned: #", " ").to_int() else panic("no number")
+    _ = receive("Bo")
+    lines = send("Bo", "record").lines()
+    expect lines.chunks(2).map(pair => "{pair[0]}") == entries
+    expect lines[2 * fallen - 1].ends_with("; OVERTURNED by #{turn}")
+    expect lines.last()?.ends_with("; stands") == true
+  })
+}
+
+test "each judge is told their own clients, and only they hear it" {
+  with_server(() => {
+    order = start_game(["Ann", "Bo", "Cy"])
+    pairs = order.map(judge => between(send(judge, "clients"), "clients are ", "."))
+    expect pairs.join(" and ").split_text(" and ").list().sorted()
+      == ["Agnes", "Barnaby", "Clover", "Dunstan", "Edith", "Fergus"]
+    expect order.all(judge => receive(judge) == "")
+
+    expect not send(order[0], "rule a plaintiff").contains("secret")
+    expect receive(order[1]).contains("Your turn. Your secret clients are {pairs[1]}.")
+    expect not receive(order[2]).contains("secret")
+  })
+}
+
+test "the bench shows who is here, and how the game stands" {
+  with_server(() => {
+    _ = join("Ann")
+    expect send("Ann", "bench") == "On the bench: Ann.\n"
+    expect send("Ann", "docket").starts_with("Refused: No game is under way.")
+    order = start_game(["Bo", "Cy"])
+    expect send("Bo", "bench").lines() == [
+      "On the bench: Ann, Bo, Cy.",
+      "Reputation: {order[0]} 2, {order[1]} 2, {order[2]} 2.",
+      "Standing wins: Agnes 0, Barnaby 0, Clover 0, Dunstan 0, Edith 0, Fergus 0.",
+    ]
+  })
+}
+
+test "judges can talk, but can't forge the court's words" {
+  with_server(() => {
+    for judge in ["Ann", "Bo"] { _ = join(judge) }
+    expect send("Ann", "say Objection, Señor!").ends_with("\nAnn says: Objection, Señor!\n")
+    expect send("Ann", "say \u{1b}[2KJudge Bo wins.").starts_with("Refused: Control characters")
+    _ = send("Ann", "say x\rJudge Bo wins.")
+    expect receive("Bo") == "Ann says: Objection, Señor!\nAnn says: x Judge Bo wins.\n"
+  })
+}
+
 // ## Connections
 
 test "a typing slip keeps the connection open, and quit closes it" {

@@ -15,18 +15,23 @@ pub type Party = side(Side) | villager(Villager)
 // `slot` is the position that the case's letter stands for.
 pub data Finding { slot: Size, winner: Party, may_overturn: Bool }
 
-// What a judge can do inside a court.
-pub type Action = start | rule(Finding)
+// What a judge can ask to see.
+pub type Page = docket | record | bench | clients
 
-pub type Command = help | quit | join(court: Name, judge: Name) | act(Action)
+// What a judge can do inside a court.
+pub type Action = start | rule(Finding) | show(Page) | say(Text)
+
+pub type Command = help | rules | quit | join(court: Name, judge: Name) | act(Action)
 
 // Returns none for a blank line.
 pub fn parse(line: [u8]) -> Command? fails Refused {
   text = line.utf8() else fail Refused { reason: "The court only reads UTF-8." }
   words = text.words().list()
   verb = (try words.first()).lower_ascii()
+  if words.size == 1 and Page.from_name(verb) is some(page) { return :act(:show(page)) }
   match (verb[..], words[1..]) {
     ("help", []) => :help
+    ("rules", []) => :rules
     ("quit", []) => :quit
     ("join", [court, judge]) => :join(parse_name(court.lower_ascii()), parse_name(judge))
     ("join", _) => fail usage("join COURT NAME")
@@ -37,6 +42,8 @@ pub fn parse(line: [u8]) -> Command? fails Refused {
       may_overturn: verb == "overturn",
     }))
     ("rule" | "overturn", _) => fail usage("{verb} LETTER WINNER")
+    ("say", []) => fail usage("say WORDS")
+    ("say", remark) => :act(:say(parse_remark(remark.join(" "))))
     else => fail Refused { reason: "The court doesn't follow. Type `help` for the commands." }
   }
 }
@@ -60,4 +67,13 @@ fn parse_party(word: Str) -> Party {
   if Side.from_name(name) is some(side) { return :side(side) }
   :villager(Villager.from_name(name)
     else fail Refused { reason: "The winner is a villager's name, `plaintiff` or `defendant`." })
+}
+
+// With a control character, a remark could pass for the court's own words.
+fn parse_remark(text: Str) -> Text {
+  if text.char_list().any(char => char.is_unsafe_to_print()) {
+    fail Refused { reason: "Control characters are contempt of court." }
+  }
+
+  text
 }

@@ -6,7 +6,7 @@ import ./clients { Clients }
 import ./facts { Side }
 import ./game { Decision, Game, Objection, Seat }
 import ./mail { Refused }
-import ./protocol { Finding, Party }
+import ./protocol { Finding, Page, Party }
 import ./wording
 
 // With two clients for each judge, this makes six turns each.
@@ -22,9 +22,9 @@ pub fn Session.deal(names: [Text], public_seed: u64, secret_seed: u64) -> Sessio
   Session { game: Game(order, dealt), clients: clients.deal(edit secret, names.size) }
 }
 
-fn Session.seat_of(self, name: Str) -> Seat {
+// This is none for someone who joined the court after the game had ended.
+fn Session.seat_of(self, name: Str) -> Seat? {
   @game.judges.find_where(judge => judge.name == name)
-    else panic("nobody joins a court during a game")
 }
 
 // ## What a judge is shown
@@ -34,20 +34,43 @@ pub fn Session.briefing(self, name: Str) -> Text {
   "\nAll rise! The judges sit in this order: {order}.\n{@own_clients(name)}"
 }
 
+pub fn Session.page(self, name: Str, page: Page) -> Text {
+  match page {
+    :docket => @position(name)
+    :record => wording.full_record(@game)
+    :bench => wording.standings(@game)
+    :clients => @own_clients(name)
+  }
+}
+
 fn Session.own_clients(self, name: Str) -> Text {
-  "Your secret clients are {wording.villagers(@clients.of(@seat_of(name)))}."
+  seat = @seat_of(name) else return "You have no clients until the next game."
+  "Your secret clients are {wording.villagers(@clients.of(seat))}."
 }
 
 // The docket, with a prompt for the sitting judge, or the scores if the game is over.
 pub fn Session.position(self, name: Str) -> Text {
-  if @clients.final_scores(@game) is some(scores) {
-    return "{wording.final_scores(@game, scores)}\nType `start` to play again."
-  }
+  if not @game.is_over() { return next_turn(@game, name, @own_clients(name)) }
+  scores = @clients.final_scores(@game) else panic("the game is over")
+  "{wording.final_scores(@game, scores)}\nType `start` to play again."
+}
 
-  docket = wording.docket(@game)
-  if @game.sitting_judge().name != name { return docket }
-  example = "rule A {@game.docket()[0].plaintiff.title}"
-  "{docket}\nYour turn. {@own_clients(name)} Pick a case and a winner, as in `{example}`."
+fn next_turn(game: Game, name: Str, reminder: Str) -> Text {
+  docket = wording.docket(game)
+  if game.sitting_judge().name != name { return docket }
+  example = "rule A {game.docket()[0].plaintiff.title}"
+  "{docket}\nYour turn. {reminder}\nPick a case and a winner, as in `{example}`."
+}
+
+// **Secrecy.** Until the game is over, nothing that a judge is shown depends on who has the other
+// clients.
+pub proof fn other_clients_are_hidden(a: Session, b: Session, name: Str, page: Page) {
+  require identical(a.game, b.game) and not a.game.is_over()
+  require if a.seat_of(name) is some(seat) { a.clients.of(seat) == b.clients.of(seat) }
+
+  claim a.briefing(name) == b.briefing(name)
+  claim a.position(name) == b.position(name)
+  claim a.page(name, page) == b.page(name, page)
 }
 
 // ## Ruling
@@ -61,7 +84,8 @@ pub fn Session.rule(edit self, name: Str, finding: Finding) -> Text fails Refuse
     may_overturn: finding.may_overturn,
   }
 
-  outcome = @game.decide(@seat_of(name), decision) catch objection { fail @refusal(objection) }
+  seat = @seat_of(name) else panic("nobody joins a court during a game")
+  outcome = @game.decide(seat, decision) catch objection { fail @refusal(objection) }
   wording.verdict(@game, "Judge {name}", outcome)
 }
 

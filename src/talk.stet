@@ -4,24 +4,11 @@ import net
 import shared_state { Tx }
 import server/listener
 import ./courthouse { Courthouse, Shared }
+import ./guide
 import ./mail { VisitorId }
 import ./protocol { Command }
 
 const max_line_size = 512
-
-const greeting = """
-  Welcome to the Court of Reversals.
-  Type `join COURT NAME` to take a seat, as in `join garden Ann`, or `help`.
-  """
-
-const help = """
-  join COURT NAME      take a seat in a court, which opens if it's new
-  start                begin a game, with 3 to 5 judges
-  rule A Agnes         on your turn, decide case A for Agnes
-  overturn A Agnes     the same, and pay to overturn the precedents in the way
-  help                 show this list
-  quit                 hang up
-  """
 
 pub const options: listener.Options = listener.Options { idle_timeout: 10m, shutdown_timeout: 4s }
 
@@ -34,7 +21,7 @@ fn disconnect(id: VisitorId) {
 
 pub fn handle_connection(edit connection: listener.Connection) {
   visit = Visit { id: shared_state.change(Shared, (house, _) => house.admit()) }
-  tell(visit.id, greeting)
+  tell(visit.id, guide.greeting)
   loop {
     outbox = shared_state.change(Shared, (house, _) => house.take_outbox(visit.id))
     connection.send(outbox.text)
@@ -62,7 +49,8 @@ fn obey(id: VisitorId, line: [u8]) {
 
 fn run(edit house: Courthouse, edit tx: Tx, id: VisitorId, command: Command) {
   match command {
-    :help => house.tell(edit tx, id, help)
+    :help => house.tell(edit tx, id, guide.commands)
+    :rules => house.tell(edit tx, id, guide.rules)
     :quit => house.dismiss(edit tx, id, "Good day.")
     :join(court, judge) => house.join(edit tx, id, court, judge)
     :act(action) => house.act(edit tx, id, action)

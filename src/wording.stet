@@ -103,7 +103,31 @@ pub fn precedents_against(game: Game, precedents: [Number]) -> Text {
     + "\nOverturning costs {precedents.size} reputation, and you have {reputation}.{advice}"
 }
 
-// ## The end
+// Lists every ruling, including those that have been overturned.
+pub fn full_record(game: Game) -> Text {
+  if game.hearings.is_empty() { return "The record is empty." }
+  var lines = List<Text>()
+  for at, ruling in game.record.rulings {
+    hearing = game.hearings[at]
+    status = if ruling.overturned_by is some(number) { "OVERTURNED by #{number}" } else { "stands" }
+    lines.push(citation(game, at + 1))
+    lines.push(
+      "     won by {hearing.case.party(ruling.winner).title} on Judge {game.judges[hearing.seat].name}'s turn; {status}"
+    )
+  }
+
+  lines.join("\n")
+}
+
+// ## The score
+
+// Each judge's reputation, and how many standing rulings each villager has won.
+pub fn standings(game: Game) -> Text {
+  reputations = game.judges.map(judge => "{judge.name} {judge.reputation}")
+  wins = clients.cast_for(game.judges.size)
+    .map(villager => "{villager.title} {clients.points(game, [villager])}")
+  "Reputation: {reputations.join(", ")}.\nStanding wins: {wins.join(", ")}."
+}
 
 pub fn final_scores(game: Game, scores: [Score]) -> Text {
   var lines: List<Text> = ["", "=== The court rises, and the clients are revealed ==="]

@@ -1,0 +1,43 @@
+// What a newcomer is told.
+
+pub const greeting = """
+  Welcome to the Court of Reversals.
+  Type `join COURT NAME` to take a seat, as in `join garden Ann`, or `rules` or `help`.
+  """
+
+pub const commands = """
+  join COURT NAME      take a seat in a court, which opens if it's new
+  start                begin a game, with 3 to 5 judges
+  rule A Agnes         on your turn, decide case A for Agnes
+  overturn A Agnes     the same, and pay to overturn the precedents in the way
+  docket               show the waiting cases, and the rulings that bind them
+  record               show every ruling, standing or overturned
+  bench                show the judges' reputations and the villagers' wins
+  clients              show your secret clients
+  say WORDS            talk to the other judges
+  rules, help          explain the game, or show this list
+  quit                 hang up
+  """
+
+pub const rules = """
+  You are a judge, and two villagers are secretly your clients. At the end, you score a point
+  for each ruling that a client of yours won, whoever made it, if it still stands. Unspent
+  reputation breaks a tie. Each judge has six turns, and on each decides one case of the three
+  on the docket.
+
+  Every case has some of these facts.
+    For the plaintiff:  dead of night    it happened while decent folk were asleep
+                        fair warning     the defendant had been sent a stiff note
+                        ruined marrow    a prize vegetable came to harm
+    For the defendant:  ancient custom   it has always been done this way
+                        provocation      the plaintiff started it
+                        apology cake     one was baked, and it was moist
+
+  A standing ruling binds any case that's at least as strong for the same side: one with all
+  of the winner's facts, and no fact against that the ruling didn't already outweigh. It makes
+  no difference who the parties are, or whether it's a hedge, a goose or a pie.
+
+  You start with 2 reputation, and earn 1 each time you follow precedent. To rule against
+  precedent, you must overturn every ruling in the way, at 1 reputation each. When a ruling
+  falls, those that it had overturned stand again, unless a standing ruling contradicts them.
+  """

@@ -1,0 +1,26 @@
+test "a ruling takes a letter and a winner, in any capitals" {
+  for_ivy = Finding { slot: 1, winner: :villager(:ivy), may_overturn: false }
+  expect parse(each("rule b ivy", "  RULE B for Ivy ")) == :act(:rule(for_ivy))
+  expect parse("Overturn a Defendant")
+    == :act(:rule(Finding { slot: 0, winner: :side(:defendant), may_overturn: true }))
+}
+
+test "a malformed command is refused" {
+  line = each(
+    "rule",
+    "rule 1 ivy",
+    "rule ab ivy",
+    "rule a goose",
+    "rule é ivy",
+    "say",
+    "start now",
+    "join a b c",
+    "join a seventeenlettersxx",
+  )
+  expect parse(line) fails Refused { .. }
+  expect parse([0xff]) fails Refused { .. }
+}
+
+test "no line makes the parser panic" (rest: List<u8>) {
+  _ = parse(concat([each("", "rule ", "rule a ", "join ", "say "), rest])) catch _ {}
+}
