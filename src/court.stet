@@ -5,13 +5,19 @@ import ./session { Session }
 
 const min_judges = 3
 const max_judges = 5
+const time_to_think = 2m  // After this, anyone in the court may have the clerk take the turn.
 
 data Member { name: Name, visitor: VisitorId }
 
 // A session that's over is kept until the next one starts.
-pub type Court { name: Name, members: List<Member> = [], session: Session? = none }
+pub type Court {
+  name: Name,
+  members: List<Member> = [],
+  session: Session? = none,
+  turn_began: MonotonicTime,
+}
 
-pub fn Court.new(name: Name) -> Court { Court { name } }
+pub fn Court.new(name: Name) -> Court { Court { name, turn_began: Clock.monotonic() } }
 
 pub fn Court.is_empty(self) -> Bool { @members.is_empty() }
 
@@ -39,9 +45,11 @@ pub fn Court.join(edit self, visitor: VisitorId, name: Name) -> List<Letter> {
   @announce("Judge {name} joins the court of {@name}. {@roll_call()}\n{advice}")
 }
 
+// In a game, the clerk takes the rest of this judge's turns.
 pub fn Court.leave(edit self, visitor: VisitorId) -> List<Letter> {
   member = @members.remove(@position_of(visitor))
-  @announce("Judge {member.name} has left.")
+  farewell = @announce("Judge {member.name} has left.")
+  if @is_bench_vacant() { farewell + @call_next_case() } else { farewell }
 }
 
 fn Court.position_of(self, visitor: VisitorId) -> Size {
@@ -56,6 +64,7 @@ pub fn Court.act(edit self, visitor: VisitorId, action: Action) -> List<Letter> 
   match action {
     :start => @start()
     :rule(finding) => @rule(name, finding)
+    :call_clerk => @call_clerk()
     :show(page) => [Letter { to: visitor, text: @page(name, page) }]
     :say(remark) => @announce("{name} says: {remark}")
   }
@@ -94,9 +103,38 @@ fn Court.rule(edit self, name: Name, finding: Finding) -> List<Letter> {
   @announce(verdict) + @call_next_case()
 }
 
-fn Court.call_next_case(self) -> List<Letter> {
+fn Court.call_clerk(edit self) -> List<Letter> {
+  time_left = time_to_think - (Clock.monotonic() - @turn_began)
+  edit latest = @session_in_play()
+  if time_left > 0s {
+    seconds = time_left.ms().ceil_div(1000).with_noun("second", "seconds")
+    fail Refused {
+      reason: "Judge {latest.game.sitting_judge().name} may think for another {seconds}.",
+    }
+  }
+
+  verdict = latest.rule_by_clerk()
+  @announce(verdict) + @call_next_case()
+}
+
+// Whether it's the turn of a judge who has left.
+fn Court.is_bench_vacant(self) -> Bool {
+  @session is some(latest)
+    and not latest.game.is_over()
+    and not @members.any(member => member.name == latest.game.sitting_judge().name)
+}
+
+fn Court.call_next_case(edit self) -> List<Letter> {
+  var letters = List<Letter>()
+  while @is_bench_vacant() {
+    edit latest = @session else panic("a game has started")
+    verdict = latest.rule_by_clerk()
+    letters += @announce(verdict)
+  }
+
+  @turn_began = Clock.monotonic()
   latest = @session else panic("a game has started")
-  @tell_each(name => latest.position(name))
+  letters + @tell_each(name => latest.position(name))
 }
 
 fn Court.session_in_play(edit self) -> edit Session fails Refused {

@@ -39,11 +39,7 @@ pub fn Courthouse.admit(edit self) -> VisitorId {
 }
 
 pub fn Courthouse.disconnect(edit self, edit tx: Tx, id: VisitorId) {
-  if @visitors.at_to_edit(id).court.take() is some(name) {
-    @deliver(edit tx, @courts.at_to_edit(name).leave(id))
-    if @courts.at(name).is_empty() { @courts.remove(name) }
-  }
-
+  @give_up_seat(edit tx, id)
   @visitors.remove(id)
 }
 
@@ -57,8 +53,24 @@ pub fn Courthouse.join(edit self, edit tx: Tx, id: VisitorId, name: Name, judge:
   @deliver(edit tx, letters)
 }
 
+pub fn Courthouse.leave(edit self, edit tx: Tx, id: VisitorId) {
+  name = @court_of(id)
+  @give_up_seat(edit tx, id)
+  @tell(edit tx, id, "You have left the court of {name}.")
+}
+
+fn Courthouse.give_up_seat(edit self, edit tx: Tx, id: VisitorId) {
+  name = @visitors.at_to_edit(id).court.take() else return
+  @deliver(edit tx, @courts.at_to_edit(name).leave(id))
+  if @courts.at(name).is_empty() { @courts.remove(name) }
+}
+
+fn Courthouse.court_of(self, id: VisitorId) -> Name {
+  @visitors.at(id).court else fail Refused { reason: "First type `join COURT NAME`." }
+}
+
 pub fn Courthouse.act(edit self, edit tx: Tx, id: VisitorId, action: Action) {
-  name = @visitors.at(id).court else fail Refused { reason: "First type `join COURT NAME`." }
+  name = @court_of(id)
   @deliver(edit tx, @courts.at_to_edit(name).act(id, action))
 }
 

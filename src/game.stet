@@ -133,3 +133,27 @@ pub fn Game.decide(edit self, seat: Seat, decision: Decision) -> Outcome fails O
   @hearings.push(Hearing { case: @pending.remove(decision.slot), seat })
   Outcome { followed, reversal }
 }
+
+// Takes the turn of a judge who is absent. The clerk hears the first case, and follows precedent.
+// If there's none, the plaintiff has to have more facts than the defendant to win.
+pub fn Game.decide_by_clerk(edit self) -> Outcome {
+  require not @is_over()
+
+  // The clerk can always rule, and does so without overturning anything or touching a reputation.
+  claim never panics
+  claim @hearings.size == old @hearings.size + 1
+  claim @record.rulings[..old @hearings.size] == old @record.rulings
+  claim @judges == old @judges
+
+  seat = @turn()
+  facts = @pending[0].facts
+  for_plaintiff = facts.count(fact => fact.favors is :plaintiff)
+  stronger: Side = if for_plaintiff > facts.size - for_plaintiff { :plaintiff } else { :defendant }
+  is_barred = not @record.precedents_for(stronger.opponent(), facts).is_empty()
+  winner = if is_barred { stronger.opponent() } else { stronger }
+
+  followed = @record.precedents_for(winner, facts)
+  @record.rule(facts, winner) catch _ { panic("no case is bound both ways") }
+  @hearings.push(Hearing { case: @pending.remove(0), seat })
+  Outcome { followed, reversal: Reversal {} }
+}

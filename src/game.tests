@@ -56,3 +56,20 @@ test "with nothing in the way, overturning is a plain ruling" {
   expect game.decide(0, reversal_for_defendant) == Outcome { followed: [], reversal: Reversal {} }
   expect game.reputations() == [2, 2, 2]
 }
+
+test "the clerk counts facts, and a tie goes to the defendant, but precedent comes first" {
+  var game = Game(
+    ["Ann", "Bo", "Cy"],
+    [
+      case_with([:night, :custom, :apology]),
+      case_with([:night, :custom]),
+      case_with([:warned, :custom]),
+      case_with([:warned, :damage, :provoked]),
+    ],
+  )
+  _ = game.decide(0, for_plaintiff)
+  for _ in 0..3 { _ = game.decide_by_clerk() }
+  expect game.record.rulings.map(ruling => ruling.winner)
+    == [:plaintiff, :plaintiff, :defendant, :plaintiff]
+  expect game.reputations() == [2, 2, 2]
+}

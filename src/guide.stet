@@ -15,6 +15,8 @@ pub const commands = """
   bench                show the judges' reputations and the villagers' wins
   clients              show your secret clients
   say WORDS            talk to the other judges
+  clerk                have the clerk rule for a judge who has taken two minutes
+  leave                give up your seat for good; the clerk takes your turns
   rules, help          explain the game, or show this list
   quit                 hang up
   """

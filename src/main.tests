@@ -198,6 +198,51 @@ test "judges can talk, but can't forge the court's words" {
   })
 }
 
+// ## Absent judges
+
+test "a judge has two minutes, and then three calls for the clerk take just that turn" {
+  with_server(() => {
+    order = start_game(["Ann", "Bo", "Cy"])
+    wait(100s)
+    expect send(order[1], "clerk")
+      == "Refused: Judge {order[0]} may think for another 20 seconds.\n"
+    wait(20s)
+
+    replies = simulate(only: [], () => tasks.map(order, judge => send(judge, "clerk")))
+    expect replies.all(reply => reply.count("The clerk, sitting in for Judge {order[0]},") == 1)
+    expect replies.count(reply => reply.contains("Refused: Judge {order[1]} may think")) == 2
+  })
+}
+
+test "the clerk takes every turn of a judge who has left" {
+  with_server(() => {
+    order = start_game(["Ann", "Bo", "Cy"])
+    expect send(order[2], "leave") == "You have left the court of garden.\n"
+    expect send(order[2], "join garden {order[2]}").contains("in the middle of a game")
+    expect receive(order[1]) == "Judge {order[2]} has left.\n"
+    _ = send(order[0], "leave")
+    expect receive(order[1]).contains("=== Turn 2 of 18: Judge {order[1]}")
+
+    var heard = ""
+    while not heard.contains("The court rises") {
+      heard += send(order[1], "rule a plaintiff\nrule a defendant")
+    }
+
+    expect heard.count("Judge {order[1]} finds for") == 6
+    expect heard.count("The clerk, sitting in") == 11
+    expect send(order[2], "join garden Di\nclients")
+      .ends_with("You have no clients until the next game.\n")
+  })
+}
+
+test "a court closes when its last judge leaves" {
+  with_server(() => {
+    for judge in start_game(["Ann", "Bo", "Cy"]) { _ = send(judge, "leave") }
+    expect join("Ann").contains("On the bench: Ann.\n")
+    expect send("Ann", "record").starts_with("Refused: No game")
+  })
+}
+
 // ## Connections
 
 test "a typing slip keeps the connection open, and quit closes it" {

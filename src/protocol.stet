@@ -19,9 +19,9 @@ pub data Finding { slot: Size, winner: Party, may_overturn: Bool }
 pub type Page = docket | record | bench | clients
 
 // What a judge can do inside a court.
-pub type Action = start | rule(Finding) | show(Page) | say(Text)
+pub type Action = start | rule(Finding) | call_clerk | show(Page) | say(Text)
 
-pub type Command = help | rules | quit | join(court: Name, judge: Name) | act(Action)
+pub type Command = help | rules | quit | join(court: Name, judge: Name) | leave | act(Action)
 
 // Returns none for a blank line.
 pub fn parse(line: [u8]) -> Command? fails Refused {
@@ -35,6 +35,8 @@ pub fn parse(line: [u8]) -> Command? fails Refused {
     ("quit", []) => :quit
     ("join", [court, judge]) => :join(parse_name(court.lower_ascii()), parse_name(judge))
     ("join", _) => fail usage("join COURT NAME")
+    ("leave", []) => :leave
+    ("clerk", []) => :act(:call_clerk)
     ("start", []) => :act(:start)
     ("rule" | "overturn", [letter, winner] | [letter, "for", winner]) => :act(:rule(Finding {
       slot: parse_letter(letter),

@@ -89,6 +89,13 @@ pub fn Session.rule(edit self, name: Str, finding: Finding) -> Text fails Refuse
   wording.verdict(@game, "Judge {name}", outcome)
 }
 
+// Returns the verdict.
+pub fn Session.rule_by_clerk(edit self) -> Text {
+  author = "The clerk, sitting in for Judge {@game.sitting_judge().name},"
+  outcome = @game.decide_by_clerk()
+  wording.verdict(@game, author, outcome)
+}
+
 fn side_of(party: Party, case: Case) -> Side {
   match party {
     :side(side) => side

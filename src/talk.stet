@@ -53,6 +53,7 @@ fn run(edit house: Courthouse, edit tx: Tx, id: VisitorId, command: Command) {
     :rules => house.tell(edit tx, id, guide.rules)
     :quit => house.dismiss(edit tx, id, "Good day.")
     :join(court, judge) => house.join(edit tx, id, court, judge)
+    :leave => house.leave(edit tx, id)
     :act(action) => house.act(edit tx, id, action)
   }
 }
