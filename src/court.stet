@@ -1,4 +1,6 @@
 // One court: the judges who have joined it, their game, and what each of them is told.
+import codec
+import sha256
 import ./mail { Letter, Refused, VisitorId }
 import ./protocol { Action, Finding, Name, Page }
 import ./session { Session }
@@ -7,7 +9,8 @@ const min_judges = 3
 const max_judges = 5
 const time_to_think = 2m  // After this, anyone in the court may have the clerk take the turn.
 
-data Member { name: Name, visitor: VisitorId }
+// A judge who is cut off during a game is away, and has no visitor until they resume with the key.
+data Member { name: Name, key: Text, visitor: VisitorId? }
 
 // A session that's over is kept until the next one starts.
 pub type Court {
@@ -21,6 +24,8 @@ pub fn Court.new(name: Name) -> Court { Court { name, turn_began: Clock.monotoni
 
 pub fn Court.is_empty(self) -> Bool { @members.is_empty() }
 
+pub fn Court.is_deserted(self) -> Bool { @members.all(member => member.visitor is none) }
+
 fn Court.is_playing(self) -> Bool { @session is some(latest) and not latest.game.is_over() }
 
 // ## Coming and going
@@ -30,19 +35,23 @@ pub fn Court.join(edit self, visitor: VisitorId, name: Name) -> List<Letter> {
     fail Refused { reason: "That court is in the middle of a game." }
   }
 
+  @release_empty_seats()
   if @members.size >= max_judges { fail Refused { reason: "That bench is full." } }
   if @members.any(member => member.name.equals_no_case_ascii(name)) {
     fail Refused { reason: "That court already has a judge of that name." }
   }
 
-  @members.push(Member { name, visitor })
+  key = codec.hex(Random.bytes(16))
+  @members.push(Member { name, key, visitor })
   advice = if @members.size < min_judges {
     "A game takes {min_judges} to {max_judges} judges."
   } else {
     "Type `start` when everyone is here."
   }
 
-  @announce("Judge {name} joins the court of {@name}. {@roll_call()}\n{advice}")
+  ticket = "If you're cut off during a game, reconnect and type `resume {@name} {key}`."
+  [Letter { to: visitor, text: ticket }]
+    + @announce("Judge {name} joins the court of {@name}. {@roll_call()}\n{advice}")
 }
 
 // In a game, the clerk takes the rest of this judge's turns.
@@ -51,6 +60,33 @@ pub fn Court.leave(edit self, visitor: VisitorId) -> List<Letter> {
   farewell = @announce("Judge {member.name} has left.")
   if @is_bench_vacant() { farewell + @call_next_case() } else { farewell }
 }
+
+pub fn Court.disconnect(edit self, visitor: VisitorId) -> List<Letter> {
+  if not @is_playing() { return @leave(visitor) }
+  at = @position_of(visitor)
+  @members[at].visitor = none
+  @announce("Judge {@members[at].name} has been cut off, and their seat is being kept.")
+}
+
+// `replaced` is the connection that had the seat, which may have died without our noticing.
+pub data Resumption { letters: List<Letter>, replaced: VisitorId? }
+
+// Gives the visitor the seat that has this key, or returns none if no seat does.
+pub fn Court.resume(edit self, visitor: VisitorId, key: Str) -> Resumption? {
+  at = try @members.find_where(member => sha256.constant_time_eq(member.key, key))
+  replaced = replace(edit @members[at].visitor, visitor)
+  name = @members[at].name
+  var letters = @announce("Judge {name} is back.")
+  if @session is some(latest) {
+    letters.push(Letter { to: visitor, text: latest.position(name) })
+  }
+
+  Resumption { letters, replaced }
+}
+
+// Once a game is over, those who are away can still come back for the scores, until the court
+// begins to gather for another.
+fn Court.release_empty_seats(edit self) { @members.retain(member => member.visitor is not none) }
 
 fn Court.position_of(self, visitor: VisitorId) -> Size {
   @members.find_where(member => member.visitor == visitor)
@@ -77,11 +113,14 @@ fn Court.page(self, name: Name, page: Page) -> Text {
 }
 
 fn Court.roll_call(self) -> Text {
-  "On the bench: {@members.map(member => "{member.name}").join(", ")}."
+  names =
+    @members.map(member => "{member.name}{if member.visitor is none { " (away)" } else { "" }}")
+  "On the bench: {names.join(", ")}."
 }
 
 fn Court.start(edit self) -> List<Letter> {
   if @is_playing() { fail Refused { reason: "The game has already started." } }
+  @release_empty_seats()
   if @members.size < min_judges {
     fail Refused { reason: "A game takes at least {min_judges} judges." }
   }
@@ -151,7 +190,7 @@ fn no_game() -> Refused {
 
 fn Court.announce(self, text: Str) -> List<Letter> { @tell_each(_ => text) }
 
-// Sends each judge the text that's written for their name.
+// Sends each judge who is connected the text that's written for their name.
 fn Court.tell_each(self, write: fn(Name) -> Text) -> List<Letter> {
-  @members.map(member => Letter { to: member.visitor, text: write(member.name) })
+  @members.filter_map(member => Letter { to: try member.visitor, text: write(member.name) })
 }

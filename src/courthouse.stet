@@ -7,6 +7,8 @@ import ./mail { Letter, Refused, VisitorId }
 import ./protocol { Action, Name }
 
 const max_outbox_size = 64 << 10  // A visitor who falls further behind is disconnected.
+const max_deserted_courts = 1000  // The others are limited by the number of connections.
+const deserted_court_life = 1h
 const mail_arrived = tasks.Notify.new()
 
 // If `is_last` is set, the connection ends after this text.
@@ -16,6 +18,7 @@ data Visitor { court: Name? = none, outbox: Outbox = Outbox {} }
 
 pub type Courthouse {
   courts: Table<Name, Court> = Table(),
+  deserted_since: Table<Name, MonotonicTime> = Table(),  // The courts whose judges are all away.
   visitors: Table<VisitorId, Visitor> = Table(),
   visitors_admitted: Int = 0,
 }
@@ -24,10 +27,18 @@ pub shared port Shared = SharedState<Courthouse>
 
 fn Courthouse.visit_tables(edit self, edit visitor: shared_state.Visitor) {
   @courts.visit(edit visitor)
+  @deserted_since.visit(edit visitor)
   @visitors.visit(edit visitor)
 }
 
 pub fn new() -> SharedState<Courthouse> { shared_state.new(Courthouse {}, Courthouse.visit_tables) }
+
+// The server's background work.
+pub fn sweep() {
+  while tasks.sleep(1m) is :woke {
+    shared_state.change(Shared, (house, _) => house.close_forgotten_courts())
+  }
+}
 
 // ## Visitors
 
@@ -39,7 +50,11 @@ pub fn Courthouse.admit(edit self) -> VisitorId {
 }
 
 pub fn Courthouse.disconnect(edit self, edit tx: Tx, id: VisitorId) {
-  @give_up_seat(edit tx, id)
+  if @visitors.at_to_edit(id).court.take() is some(name) {
+    @deliver(edit tx, @courts.at_to_edit(name).disconnect(id))
+    @note_departure(name)
+  }
+
   @visitors.remove(id)
 }
 
@@ -47,22 +62,42 @@ pub fn Courthouse.disconnect(edit self, edit tx: Tx, id: VisitorId) {
 
 // Opens the court if nobody is in it yet.
 pub fn Courthouse.join(edit self, edit tx: Tx, id: VisitorId, name: Name, judge: Name) {
-  if @visitors.at(id).court is not none { fail Refused { reason: "You're already in a court." } }
+  @check_not_seated(id)
   letters = @courts.get_or_insert(name, Court(name)).join(id, judge)
-  @visitors.at_to_edit(id).court = name
+  @seat(id, name)
   @deliver(edit tx, letters)
+}
+
+// A wrong key ends the connection.
+pub fn Courthouse.resume(edit self, edit tx: Tx, id: VisitorId, name: Name, key: Str) {
+  @check_not_seated(id)
+  resumption = @courts.get_to_edit(name)?.resume(id, key)
+    else return @dismiss(edit tx, id, "Refused: No seat is being kept for that key.")
+
+  if resumption.replaced is some(other) {
+    @visitors.at_to_edit(other).court = none
+    @dismiss(edit tx, other, "Your seat has been resumed from another connection.")
+  }
+
+  @seat(id, name)
+  @deliver(edit tx, resumption.letters)
+}
+
+fn Courthouse.seat(edit self, id: VisitorId, name: Name) {
+  @visitors.at_to_edit(id).court = name
+  @deserted_since.remove(name)
 }
 
 pub fn Courthouse.leave(edit self, edit tx: Tx, id: VisitorId) {
   name = @court_of(id)
-  @give_up_seat(edit tx, id)
+  @visitors.at_to_edit(id).court = none
+  @deliver(edit tx, @courts.at_to_edit(name).leave(id))
+  @note_departure(name)
   @tell(edit tx, id, "You have left the court of {name}.")
 }
 
-fn Courthouse.give_up_seat(edit self, edit tx: Tx, id: VisitorId) {
-  name = @visitors.at_to_edit(id).court.take() else return
-  @deliver(edit tx, @courts.at_to_edit(name).leave(id))
-  if @courts.at(name).is_empty() { @courts.remove(name) }
+fn Courthouse.check_not_seated(self, id: VisitorId) {
+  if @visitors.at(id).court is not none { fail Refused { reason: "You're already in a court." } }
 }
 
 fn Courthouse.court_of(self, id: VisitorId) -> Name {
@@ -72,6 +107,31 @@ fn Courthouse.court_of(self, id: VisitorId) -> Name {
 pub fn Courthouse.act(edit self, edit tx: Tx, id: VisitorId, action: Action) {
   name = @court_of(id)
   @deliver(edit tx, @courts.at_to_edit(name).act(id, action))
+}
+
+// ## Closing courts
+
+fn Courthouse.note_departure(edit self, name: Name) {
+  if @courts.at(name).is_empty() { return @close(name) }
+  if not @courts.at(name).is_deserted() { return }
+
+  @deserted_since.put(name, Clock.monotonic())
+  if @deserted_since.size() > max_deserted_courts {
+    names = @deserted_since.keys()
+    @close(names.min_by(each => @deserted_since.at(each)) else panic("a court is deserted"))
+  }
+}
+
+pub fn Courthouse.close_forgotten_courts(edit self) {
+  now = Clock.monotonic()
+  for name in @deserted_since.keys_where((_, since) => now - since >= deserted_court_life) {
+    @close(name)
+  }
+}
+
+fn Courthouse.close(edit self, name: Name) {
+  @courts.remove(name)
+  @deserted_since.remove(name)
 }
 
 // ## Mail

@@ -17,8 +17,9 @@ pub const commands = """
   say WORDS            talk to the other judges
   clerk                have the clerk rule for a judge who has taken two minutes
   leave                give up your seat for good; the clerk takes your turns
+  resume COURT KEY     return to your seat in a game after being cut off
   rules, help          explain the game, or show this list
-  quit                 hang up
+  quit                 hang up; in a game, your seat is kept
   """
 
 pub const rules = """

@@ -243,6 +243,64 @@ test "a court closes when its last judge leaves" {
   })
 }
 
+// Joins, and returns the line that resumes the seat.
+fn join_for_ticket(judge: Str) -> Text { between(join(judge), "reconnect and type `", "`") }
+
+test "a judge who is cut off resumes with their key, and with nothing else" {
+  with_server(() => {
+    ticket = join_for_ticket("Ann")
+    _ = start_game(["Bo", "Cy"])
+    _ = receive("Ann")
+    clients = send("Ann", "clients")
+    close("Ann")
+    wait(1s)
+    expect send("Bo", "bench").starts_with(
+      "Judge Ann has been cut off, and their seat is being kept.\nOn the bench: Ann (away), Bo, Cy."
+    )
+
+    expect send("Eve", "join garden Ann").ends_with("in the middle of a game.\n")
+    for guess in [
+      ticket[..ticket.size - 1],
+      "resume garden {"0".repeat(32)}",
+      ticket.replace("garden", "attic"),
+    ] {
+      expect send_last("Eve", guess).ends_with("Refused: No seat is being kept for that key.\n")
+    }
+
+    expect send("Ann", ticket).contains("Judge Ann is back.\n\n=== Turn 1 of 18")
+    expect send("Ann", "clients") == clients
+  })
+}
+
+test "when several connections resume one seat at once, one is left in it" {
+  with_server(() => {
+    ticket = join_for_ticket("Ann")
+    _ = start_game(["Bo", "Cy"])
+    replies =
+      simulate(only: [], () => tasks.map_index(3, i => write_bytes("new{i}", "{ticket}\n", 1s)))
+    expect replies.count(reply => not reply.is_closed()) == 1
+    expect receive("Ann").ends_with("Your seat has been resumed from another connection.\n")
+    expect send("Bo", "bench").contains("On the bench: Ann, Bo, Cy.\n")
+  })
+}
+
+test "a deserted game is kept for an hour, and for as long as anyone is back" {
+  with_server(() => {
+    ticket = join_for_ticket("Ann")
+    for judge in start_game(["Bo", "Cy"]) { close(judge) }
+    wait(58m, jumps: 10)
+    expect send("Ann", ticket).contains("Judge Ann is back.")
+    wait(10m, jumps: 10)
+    expect send("Ann", "bench").starts_with("On the bench: Ann, Bo (away), Cy (away).")
+
+    close("Ann")
+    wait(1s)
+    wait(62m, jumps: 10)
+    expect send_last("Ann", ticket).ends_with("No seat is being kept for that key.\n")
+    expect join("Di").contains("On the bench: Di.\n")
+  })
+}
+
 // ## Connections
 
 test "a typing slip keeps the connection open, and quit closes it" {

@@ -21,7 +21,14 @@ pub type Page = docket | record | bench | clients
 // What a judge can do inside a court.
 pub type Action = start | rule(Finding) | call_clerk | show(Page) | say(Text)
 
-pub type Command = help | rules | quit | join(court: Name, judge: Name) | leave | act(Action)
+pub type Command =
+  | help
+  | rules
+  | quit
+  | join(court: Name, judge: Name)
+  | resume(court: Name, key: Text)
+  | leave
+  | act(Action)
 
 // Returns none for a blank line.
 pub fn parse(line: [u8]) -> Command? fails Refused {
@@ -35,6 +42,8 @@ pub fn parse(line: [u8]) -> Command? fails Refused {
     ("quit", []) => :quit
     ("join", [court, judge]) => :join(parse_name(court.lower_ascii()), parse_name(judge))
     ("join", _) => fail usage("join COURT NAME")
+    ("resume", [court, key]) => :resume(parse_name(court.lower_ascii()), key.lower_ascii())
+    ("resume", _) => fail usage("resume COURT KEY")
     ("leave", []) => :leave
     ("clerk", []) => :act(:call_clerk)
     ("start", []) => :act(:start)

@@ -10,7 +10,8 @@ import ./protocol { Command }
 
 const max_line_size = 512
 
-pub const options: listener.Options = listener.Options { idle_timeout: 10m, shutdown_timeout: 4s }
+// A judge may have nothing to type while the others take their turns.
+pub const options: listener.Options = listener.Options { idle_timeout: 1h, shutdown_timeout: 4s }
 
 // However the connection ends, even in a panic, its Visit is dropped, and that runs the cleanup.
 unique type Visit { id: VisitorId } cleanup disconnect(id)
@@ -53,6 +54,7 @@ fn run(edit house: Courthouse, edit tx: Tx, id: VisitorId, command: Command) {
     :rules => house.tell(edit tx, id, guide.rules)
     :quit => house.dismiss(edit tx, id, "Good day.")
     :join(court, judge) => house.join(edit tx, id, court, judge)
+    :resume(court, key) => house.resume(edit tx, id, court, key)
     :leave => house.leave(edit tx, id)
     :act(action) => house.act(edit tx, id, action)
   }

@@ -1,0 +1,90 @@
+import ./protocol { Finding }
+
+// Three judges start a game, and are all cut off.
+fn Courthouse.abandon_game(edit self, name: Name) {
+  var tx = Tx.for_test()
+  ids = List.filled_by(3, _ => @admit())
+  for id in ids { @join(edit tx, id, name, "judge{Int(id)}") }
+  @act(edit tx, ids[0], :start)
+  for id in ids { @disconnect(edit tx, id) }
+}
+
+test "with too many deserted courts, the one that has waited longest is closed" {
+  var house = Courthouse {}
+  for number in 0..=max_deserted_courts {
+    house.abandon_game("court{number}")
+    _ = tasks.sleep(1ms)
+  }
+
+  expect house.courts.size() == max_deserted_courts
+  expect not house.courts.has("court0")
+}
+
+type Player = Int where 0 <= it < 4
+
+type Move =
+  | join
+  | resume(as_player: Player)
+  | leave
+  | reconnect
+  | start
+  | clerk
+  | rule(for_plaintiff: Bool)
+  | wait
+
+// Makes a move as the server would, and returns whether it was allowed.
+fn Courthouse.try_move(
+  edit self,
+  edit id: VisitorId,
+  judge: Name,
+  keys: [Text],
+  move: Move,
+) -> Bool {
+  var tx = Tx.for_test(), draft = copy self
+  {
+    match move {
+      :join => draft.join(edit tx, id, "garden", judge)
+      :resume(player) => draft.resume(edit tx, id, "garden", keys[player])
+      :leave => draft.leave(edit tx, id)
+      :reconnect => {
+        draft.disconnect(edit tx, id)
+        id = draft.admit()
+      }
+      :start => draft.act(edit tx, id, :start)
+      :clerk => draft.act(edit tx, id, :call_clerk)
+      :rule(for_plaintiff) => draft.act(edit tx, id, :rule(Finding {
+        slot: 0,
+        winner: :side(if for_plaintiff { :plaintiff } else { :defendant }),
+        may_overturn: true,
+      }))
+      :wait => {
+        _ = tasks.sleep(40m)
+        draft.close_forgotten_courts()
+      }
+    }
+  } catch _ {
+    return false
+  }
+
+  self = draft
+  true
+}
+
+test "however judges come and go, nothing panics, and nothing is left an hour after they've gone" (
+  moves: List<(Player, Move)>,
+) {
+  var house = Courthouse {}
+  var ids = List.filled_by(4, _ => house.admit()), keys: List<Text> = ["", "", "", ""]
+  opening: List<(Player, Move)> = [(0, :join), (1, :join), (2, :join), (0, :start)]
+  for (player, move) in opening + moves {
+    _ = house.try_move(edit ids[player], "judge{player}", keys, move)
+    mail = house.take_outbox(ids[player]).text
+    if mail.cut_text("`resume garden ").1 is some(rest) { keys[player] = rest[..32] }
+  }
+
+  var tx = Tx.for_test()
+  for id in ids { house.disconnect(edit tx, id) }
+  _ = tasks.sleep(1h)
+  house.close_forgotten_courts()
+  expect house.courts.is_empty() and house.deserted_since.is_empty() and house.visitors.is_empty()
+}
