@@ -1,6 +1,6 @@
 // These tests run the real main on a simulated network and clock.
 import tasks
-import server/scenarios { checkpoint, close, send_sigterm, wait, write_bytes }
+import server/scenarios { checkpoint, close, send_sigterm, wait, write_bytes, write_bytes_until }
 import ./facts { Side }
 
 with scenarios
@@ -310,6 +310,34 @@ test "a typing slip keeps the connection open, and quit closes it" {
     expect send("Ann", " ") == ""
     expect send("Ann", "help").contains("join COURT NAME")
     expect send_last("Ann", "quit\nhelp") == "Good day.\n"
+  })
+}
+
+test "a flood is slowed down, and only costs a connection that has stopped reading" {
+  with_server(() => {
+    for judge in ["Ann", "Bo", "Cy"] { _ = join(judge) }
+    flood = "say {"honk".repeat(125)}\n".repeat(100)
+    started = checkpoint().at
+    for round in 1..=4 {
+      _ = write_bytes_until(
+        "Ann",
+        "{flood}say done {round}\n",
+        30s,
+        reply => reply.bytes().contains("done {round}"),
+      )
+      expect receive("Bo").count("Ann says: honk") == 100
+    }
+
+    elapsed_ms = checkpoint().at - started
+    expect elapsed_ms > 35_000
+    expect receive("Cy").contains("You fell too far behind.\n")
+    expect send("Bo", "bench").ends_with("On the bench: Ann, Bo.\n")
+  })
+}
+
+test "a line that's too long ends the connection" {
+  with_server(() => {
+    expect send_last("Ann", "x".repeat(513)).ends_with("That line was over 512 bytes. Good day.\n")
   })
 }
 

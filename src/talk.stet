@@ -1,7 +1,9 @@
 // Handles one connection. Everything that a visitor is told goes through their outbox, so replies
 // and news stay in order, and a slow reader doesn't hold up the others.
 import net
+import rate_limit { Bucket, BucketLimit }
 import shared_state { Tx }
+import tasks
 import server/listener
 import ./courthouse { Courthouse, Shared }
 import ./guide
@@ -9,6 +11,10 @@ import ./mail { VisitorId }
 import ./protocol { Command }
 
 const max_line_size = 512
+
+// Faster lines are slowed down. A burst of the longest remarks fits in an outbox, so nobody can
+// get another judge disconnected by flooding the court.
+const pace = BucketLimit { n: 10, per: 1s, burst: 50 }
 
 // A judge may have nothing to type while the others take their turns.
 pub const options: listener.Options = listener.Options { idle_timeout: 1h, shutdown_timeout: 4s }
@@ -23,6 +29,7 @@ fn disconnect(id: VisitorId) {
 pub fn handle_connection(edit connection: listener.Connection) {
   visit = Visit { id: shared_state.change(Shared, (house, _) => house.admit()) }
   tell(visit.id, guide.greeting)
+  var allowance = Bucket.full(pace, Clock.monotonic())
   loop {
     outbox = shared_state.change(Shared, (house, _) => house.take_outbox(visit.id))
     connection.send(outbox.text)
@@ -35,7 +42,15 @@ pub fn handle_connection(edit connection: listener.Connection) {
       () => shared_state.read(Shared, house => house.has_mail(visit.id)),
     ) else continue
 
+    wait_for_allowance(edit connection, edit allowance)
     obey(visit.id, line) catch refused { tell(visit.id, "Refused: {refused.reason}") }
+  }
+}
+
+fn wait_for_allowance(edit connection: listener.Connection, edit allowance: Bucket) {
+  while allowance.try_take(pace, Clock.monotonic()) is :wait(delay) {
+    connection.flush()
+    if tasks.sleep(delay) is not :woke { fail listener.EndReason.aborted }
   }
 }
 
