@@ -10,4 +10,5 @@ test "every villager sues and is sued equally often, and every case has two side
   }
 
   expect cases.all(case => case.plaintiff != case.defendant)
+  expect Set.of(cases.map(case => case.charge)).size == cases.size
 }

@@ -83,7 +83,7 @@ pub fn verdict(game: Game, author: Str, outcome: Outcome) -> Text {
     ", and makes new law"
   }
 
-  "{author} finds for {winner.title}{manner}."
+  "\n{author} finds for {winner.title}{manner}."
     + citations(game, "Entered:   ", [number])
     + citations(game, "Overturned:", outcome.reversal.overturned)
     + citations(game, "Revived:   ", outcome.reversal.revived)

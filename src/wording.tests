@@ -51,6 +51,7 @@ test "a reversal says what fell and what came back" {
   _ = game.decide(1, Decision { slot: 0, winner: :defendant, may_overturn: true })
   outcome = game.decide(2, Decision { slot: 1, winner: :plaintiff, may_overturn: true })
   expect verdict(game, "Judge Cy", outcome) == """
+
     Judge Cy finds for Barnaby, and pays 1 reputation for a REVERSAL.
       Entered:    #3 Barnaby v. Fergus: dead of night + ruined marrow outweighs ancient custom
       Overturned: #2 Edith v. Dunstan: ancient custom outweighs dead of night + ruined marrow
