@@ -56,7 +56,10 @@ pub fn Clients.final_scores(self, game: Game) -> List<Score>? {
   claim (result is not none) == game.is_over()
   claim if result is some(scores) {
     scores.size == game.judges.size and every seat, score in scores {
-      score.seat == seat and score.clients == @of(seat) and score.points == points(game, @of(seat))
+      score.seat == seat
+        and score.reputation == game.judges[seat].reputation
+        and score.clients == @of(seat)
+        and score.points == points(game, @of(seat))
     }
   }
 

@@ -10,7 +10,7 @@ pub fn Ruling.stands(self) -> Bool { @overturned_by is none }
 
 // For claims: the ruling requires this side to win a case with these facts.
 pub spec fn demands(ruling: Ruling, facts: Facts, side: Side) -> Bool {
-  ruling.stands() and ruling.winner == side and is_no_weaker(facts, ruling.facts, side)
+  ruling.overturned_by is none and ruling.winner == side and is_no_weaker(facts, ruling.facts, side)
 }
 
 // For claims: every ruling is still under its number, with its facts and its winner.

@@ -77,6 +77,8 @@ pub proof fn other_clients_are_hidden(a: Session, b: Session, name: Str, page: P
 
 // Returns the verdict.
 pub fn Session.rule(edit self, name: Str, finding: Finding) -> Text fails Refused {
+  claim Clients.of never called and Clients.final_scores never called
+
   case = @game.docket().get(finding.slot) else fail @refusal(:no_such_case)
   decision = Decision {
     slot: finding.slot,
@@ -91,6 +93,8 @@ pub fn Session.rule(edit self, name: Str, finding: Finding) -> Text fails Refuse
 
 // Returns the verdict.
 pub fn Session.rule_by_clerk(edit self) -> Text {
+  claim Clients.of never called and Clients.final_scores never called
+
   author = "The clerk, sitting in for Judge {@game.sitting_judge().name},"
   outcome = @game.decide_by_clerk()
   wording.verdict(@game, author, outcome)
