@@ -14,3 +14,19 @@
 5. When a ruling falls, those that it had displaced stand again, unless a standing ruling contradicts them.
 6. Nobody else rules on my turn, and nobody is told my clients before the game ends.
 7. My score is the number of standing rulings that my clients won.
+
+## Other rules that a player would notice
+- There are twice as many villagers as judges, so each is the client of exactly one. Each sues three times and is sued three times, and both parties to a case may be one judge's clients.
+- The order of turns is shuffled for each game. Every case is heard, so the last two turns have fewer to choose from.
+- Each side of a case has one to three facts.
+- `overturn` with nothing in the way is a plain ruling, and is free. It can't be used apart from a case.
+- A ruling that follows precedent is a precedent too, so a well-followed rule costs more to overturn.
+- Judges who are level on points and reputation share the win. A judge who has left is still scored.
+- The clerk hears case A and follows precedent. In an open case the side with more facts wins, and a tie goes to the defendant. The absent judge earns no reputation.
+- Nobody can join during a game. A finished game's record can be read until the next one starts.
+- Names are 1 to 16 letters or digits. Capitals don't matter in commands, or in telling names apart.
+- Hanging up between games gives up your seat. In a game it's kept, and after the game until someone joins or starts another.
+- Resuming closes the connection that had the seat. A wrong key closes your own.
+- A game whose judges are all cut off is kept for an hour. If there are over 1,000 of those, the one that has waited longest is closed.
+- A mistyped command is refused, and the connection stays open, since people type these by hand. A remark with control characters is refused.
+- A connection is closed after a line of over 512 bytes, an hour of silence, or falling 64 KB behind. After a burst of 50 lines, it's slowed to 10 a second.
