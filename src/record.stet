@@ -95,11 +95,15 @@ fn Record.revived_without(self, fallen: [Number]) -> List<Number> {
       == (number <= @rulings.size and is_freed(@rulings, @rulings[number - 1], fallen))
   }
 
-  @numbers_where(ruling => {
-    ruling.overturned_by is some(displacer)
-      and fallen.has(displacer)
-      and @precedents_for(ruling.winner.opponent(), ruling.facts).all(number => fallen.has(number))
-  })
+  @numbers_where(ruling => @would_revive(ruling, fallen))
+}
+
+fn Record.would_revive(self, ruling: Ruling, fallen: [Number]) -> Bool {
+  claim result == is_freed(@rulings, ruling, fallen)
+
+  ruling.overturned_by is some(displacer)
+    and fallen.has(displacer)
+    and @precedents_for(ruling.winner.opponent(), ruling.facts).all(number => fallen.has(number))
 }
 
 pub data Reversal { overturned: List<Number> = [], revived: List<Number> = [] }
