@@ -174,6 +174,36 @@ test "each judge is told their own clients, and only they hear it" {
   })
 }
 
+// Lets the sitting judge rule, whoever that is, until the game is over.
+fn play_out(judges: [Str]) {
+  loop {
+    for judge in judges {
+      if send(judge, "rule a plaintiff\nrule a defendant").contains("The court rises") { return }
+    }
+  }
+}
+
+test "each game in a court has its own order of turns, cases and clients" {
+  with_server(() => {
+    judges: List<Str> = ["Ann", "Bo", "Cy"]
+    for judge in judges { _ = join(judge) }
+
+    var orders = Set<Text>(), cases = Set<Text>(), clients_of_first_seat = Set<Text>()
+    for _ in 0..8 {
+      opening = send("Ann", "start")
+      for judge in judges { _ = receive(judge) }
+      order = between(opening, "in this order: ", ".")
+      orders.add(order)
+      cases.add(between(opening, "\nA. ", "\nC. "))
+      clients_of_first_seat.add(send(order.cut(',').0, "clients"))
+      play_out(judges)
+      for judge in judges { _ = receive(judge) }
+    }
+
+    expect orders.size > 1 and cases.size == 8 and clients_of_first_seat.size > 1
+  })
+}
+
 test "the bench shows who is here, and how the game stands" {
   with_server(() => {
     _ = join("Ann")

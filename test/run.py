@@ -170,7 +170,7 @@ def play(number):
     assert [(int(n), winner, int(by or 0)) for n, winner, by in entries] == [
         (n, ruling.winner, ruling.overturned_by) for n, ruling in referee.rulings.items()
     ], record
-    return seen
+    return seen, (tuple(each.name for each in order), tuple(each.clients for each in order))
 
 
 server = subprocess.Popen(
@@ -179,9 +179,14 @@ server = subprocess.Popen(
 try:
     assert server.stdout.readline().startswith(b"listening on")
     with concurrent.futures.ThreadPoolExecutor(GAMES) as pool:
-        seen = sum(pool.map(play, range(GAMES)), collections.Counter())
+        counts, deals = zip(*pool.map(play, range(GAMES)))
+    seen = sum(counts, collections.Counter())
     print(dict(seen))
     assert seen["refusals"] and seen["overturned"] and seen["revived"]
+
+    # Five judges have 120 orders and 113,400 deals of clients, so few of their 20 games should match.
+    orders, clients = zip(*(deal for deal in deals if len(deal[0]) == 5))
+    assert len(set(orders)) >= 8 and len(set(clients)) >= 16, deals
     server.terminate()
     assert server.wait(10) == 0
 finally:

@@ -1,0 +1,29 @@
+// ## The deal
+
+const names: List<Text> = ["Ann", "Bo", "Cy"]
+
+// Expects this many different values, each within a quarter of its fair share. With the counts
+// that are used here, that's at least five standard deviations.
+fn expect_even_spread(values: [Text], kinds: Size) {
+  var tally = Map<Text, Int>()
+  for value in values { tally.increment(value) }
+  expect tally.size == kinds
+  share = values.size / kinds
+  for _, count in tally { expect (count - share).abs() <= share / 4 }
+}
+
+test "every order of turns is about as likely as any other" {
+  expect_even_spread(
+    List.filled_by(2400, seed => {
+      Session.deal(names, u64(seed), 0).game.judges.map(judge => judge.name[..]).join(" ")
+    }),
+    6,
+  )
+}
+
+test "in the same public game, a judge is about as likely to have any pair of clients" {
+  sessions = List.filled_by(6000, seed => Session.deal(names, 0, u64(seed)))
+  for name in names {
+    expect_even_spread(sessions.map(session => session.own_clients(name)), 15)
+  }
+}
