@@ -119,6 +119,14 @@ fn Court.roll_call(self) -> Text {
 }
 
 fn Court.start(edit self) -> List<Letter> {
+  // **Chance.** Each seed is a draw of its own, so neither can be known from the other or from an
+  // earlier game.
+  claim before Session.deal(_, public_seed, secret_seed) {
+    Random.bytes.calls.size == 2
+      and is_seed_from(Random.bytes.calls[0], public_seed)
+      and is_seed_from(Random.bytes.calls[1], secret_seed)
+  }
+
   if @is_playing() { fail Refused { reason: "The game has already started." } }
   @release_empty_seats()
   if @members.size < min_judges {
@@ -127,6 +135,10 @@ fn Court.start(edit self) -> List<Letter> {
 
   names = @members.map(member => "{member.name}")
   @begin(Session.deal(names, public_seed: new_seed(), secret_seed: new_seed()))
+}
+
+spec fn is_seed_from(draw: CallOf<Random.bytes>, seed: u64) -> Bool {
+  draw.result is some(bytes) and bytes.size == 8 and seed == little_endian(bytes)
 }
 
 fn new_seed() -> u64 { Random.bytes(8).load_le64(0) }

@@ -22,6 +22,14 @@ pub fn Session.deal(names: [Text], public_seed: u64, secret_seed: u64) -> Sessio
   Session { game: Game(order, dealt), clients: clients.deal(edit secret, names.size) }
 }
 
+// The order of turns and the cases come from one seed alone, and the clients from the other.
+pub proof fn seeds_are_kept_apart(names: [Text], public: u64, secret: u64, other: u64) {
+  claim if Session.deal(names, public, secret) returns a {
+    (if Session.deal(names, public, other) returns b { identical(a.game, b.game) })
+      and (if Session.deal(names, other, secret) returns c { identical(a.clients, c.clients) })
+  }
+}
+
 // This is none for someone who joined the court after the game had ended.
 fn Session.seat_of(self, name: Str) -> Seat? {
   @game.judges.find_where(judge => judge.name == name)
