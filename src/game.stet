@@ -2,7 +2,7 @@
 // It knows nothing of clients, so nothing that's worked out from a Game can give them away.
 import ./cases { Case }
 import ./facts { Side }
-import ./record { Number, Record, Reversal, demands, keeps_rulings }
+import ./record { Number, Record, Reversal, demands, is_in_order, keeps_rulings }
 
 pub const docket_size = 3
 pub const starting_reputation = 2
@@ -67,6 +67,30 @@ spec fn binding_count(game: Game, case: Case, side: Side) -> Int {
   game.record.rulings.count(ruling => demands(ruling, case.facts, side))
 }
 
+// For claims: the outcome lists just the rulings that bound the latest case for its winner, those
+// that fell and those that came back.
+pub spec fn is_true_of(outcome: Outcome, before: Record, after: Record) -> Bool {
+  latest = after.rulings.get(before.rulings.size) else return false
+  is_in_order(outcome.followed)
+    and is_in_order(outcome.reversal.overturned)
+    and is_in_order(outcome.reversal.revived)
+    and every number: Number {
+      outcome.followed.has(number)
+          == (before.rulings.get(number - 1) is some(ruling)
+            and demands(ruling, latest.facts, latest.winner))
+        and outcome.reversal.overturned.has(number)
+          == (stands_in(before, number) and not stands_in(after, number))
+        and outcome.reversal.revived.has(number)
+          == (number <= before.rulings.size
+            and not stands_in(before, number)
+            and stands_in(after, number))
+    }
+}
+
+spec fn stands_in(record: Record, number: Number) -> Bool {
+  record.rulings.get(number - 1) is some(ruling) and ruling.overturned_by is none
+}
+
 // Takes a judge's turn. Overturning costs 1 reputation for each precedent, and following earns 1.
 pub fn Game.decide(edit self, seat: Seat, decision: Decision) -> Outcome fails Objection {
   spec before = old self
@@ -101,6 +125,38 @@ pub fn Game.decide(edit self, seat: Seat, decision: Decision) -> Outcome fails O
     @hearings == before.hearings + [Hearing { case, seat }]
       and @record.rulings[before.hearings.size].winner == decision.winner
       and @judges[seat].reputation == before.judges[seat].reputation - cost + earned
+  }
+
+  // **Outcome.** What's reported is what happened, and only the case that was heard leaves the
+  // list.
+  claim if succeeds {
+    is_true_of(result, before.record, @record) and @pending == before.pending.without(decision.slot)
+  }
+
+  // **Reversal.** The new ruling stands, and those in its way fall. Those that they had displaced
+  // stand again, unless a standing ruling contradicts them.
+  claim if succeeds {
+    spec facts = before.docket()[decision.slot].facts
+
+    stands_in(@record, @hearings.size) and every at, ruling in before.record.rulings {
+      spec now = @record.rulings[at].overturned_by
+
+      match ruling.overturned_by {
+        none => if demands(ruling, facts, decision.winner.opponent()) {
+          now is some(number) and number == @hearings.size
+        } else {
+          now is none
+        }
+        some(displacer) => if result.reversal.overturned.has(displacer)
+            and not any other in @record.rulings {
+              demands(other, ruling.facts, ruling.winner.opponent())
+            } {
+          now is none
+        } else {
+          now == displacer
+        }
+      }
+    }
   }
 
   // No ruling falls for free, and nobody else pays.

@@ -20,6 +20,11 @@ pub spec fn keeps_rulings(before: [Ruling], after: [Ruling]) -> Bool {
   }
 }
 
+// For claims: oldest first, and none twice.
+pub spec fn is_in_order(numbers: [Number]) -> Bool {
+  every at in 1..numbers.size { numbers[at - 1] < numbers[at] }
+}
+
 pub type Record { pub readonly rulings: List<Ruling> = [] }
   // **Consistency.** No two standing rulings demand opposite results for any case, heard or not.
   claim every a in @rulings {
@@ -45,6 +50,8 @@ pub fn Record.ruling(self, number: Number) -> read Ruling { @rulings[number - 1]
 fn Record.numbers_where(self, matches: fn(Ruling) -> Bool) -> List<Number> {
   var numbers = List<Number>()
   for at, ruling in @rulings {
+    invariant is_in_order(numbers) and every number in numbers { number <= at }
+
     if matches(ruling) { numbers.push(at + 1) }
   }
 
@@ -58,6 +65,7 @@ pub fn Record.precedents_for(self, side: Side, facts: Facts) -> List<Number> {
   }
 
   claim result.size == @rulings.count(ruling => demands(ruling, facts, side))
+  claim is_in_order(result)
 
   @numbers_where(ruling => {
     ruling.stands() and ruling.winner == side and is_at_least_as_strong(facts, ruling.facts, side)
@@ -94,6 +102,8 @@ fn Record.revived_without(self, fallen: [Number]) -> List<Number> {
     result.has(number)
       == (number <= @rulings.size and is_freed(@rulings, @rulings[number - 1], fallen))
   }
+
+  claim is_in_order(result)
 
   @numbers_where(ruling => @would_revive(ruling, fallen))
 }
@@ -143,6 +153,8 @@ pub fn Record.overturn(edit self, facts: Facts, winner: Side) -> Reversal {
     result.revived.has(number)
       == (number <= before.size and not before[number - 1].stands() and @ruling(number).stands())
   }
+
+  claim is_in_order(result.revived)
 
   overturned = @precedents_for(winner.opponent(), facts)
   revived = @revived_without(overturned)
