@@ -72,7 +72,29 @@ pub fn Clients.final_scores(self, game: Game) -> List<Score>? {
   })
 }
 
+spec fn is_no_worse(score: Score, other: Score) -> Bool {
+  score.points > other.points
+    or (score.points == other.points and score.reputation >= other.reputation)
+}
+
+// For proofs: the position of a score that no other beats.
+spec fn best_of(scores: [Score]) -> Int {
+  claim if not scores.is_empty() {
+    0 <= result < scores.size and every other in scores { is_no_worse(scores[result], other) }
+  }
+
+  if scores.size <= 1 { return 0 }
+  last = scores.size - 1
+  best = best_of(scores[..last])
+  if is_no_worse(scores[best], scores[last]) { best } else { last }
+}
+
 // The judges whom nobody beats.
 pub fn winners(scores: [Score]) -> List<Score> {
+  claim result == scores.filter(score => scores.all(other => is_no_worse(score, other)))
+  claim if not scores.is_empty() { not result.is_empty() } by {
+    prove result.has(scores[best_of(scores)])
+  }
+
   scores.filter(score => not scores.any(other => other.beats(score)))
 }

@@ -1,7 +1,7 @@
 // The public part of a game: whose turn it is, the docket, the record and the judges' reputations.
 // It knows nothing of clients, so nothing that's worked out from a Game can give them away.
 import ./cases { Case }
-import ./facts { Side }
+import ./facts { Facts, Side }
 import ./record { Number, Record, Reversal, demands, is_in_order, keeps_rulings }
 
 pub const docket_size = 3
@@ -25,6 +25,12 @@ pub type Game {
   // Each ruling has its hearing, at the same position, and was made on that case's facts.
   claim @hearings.size == @record.rulings.size
   claim every at, hearing in @hearings { hearing.case.facts == @record.rulings[at].facts }
+  // **Order of turns.** They go round the bench from its first seat, and nobody changes seats.
+  claim every at, hearing in @hearings { hearing.seat == at % @judges.size }
+  claim every method {
+    @judges.size == (old @judges).size
+      and every seat, judge in old @judges { @judges[seat].name == judge.name }
+  }
   claim every method { keeps_rulings(old @record.rulings, @record.rulings) }
   claim every method {
     (old @hearings).size <= @hearings.size
@@ -33,6 +39,11 @@ pub type Game {
 
 pub fn Game.new(names: [Text], take cases: List<Case>) -> Game {
   require names.size > 0
+
+  claim result.judges.size == names.size
+    and every seat, judge in result.judges { judge.name == names[seat] and judge.reputation == 2 }
+
+  claim result.hearings.is_empty() and identical(result.pending, old cases)
 
   Game { judges: names.map(name => Judge { name }), pending: cases }
 }
@@ -46,7 +57,11 @@ pub fn Game.turn(self) -> Seat { @hearings.size % @judges.size }
 pub fn Game.sitting_judge(self) -> read Judge { @judges[@turn()] }
 
 // The cases that the sitting judge may choose from.
-pub fn Game.docket(self) -> [Case] { @pending.first_items(docket_size) }
+pub fn Game.docket(self) -> [Case] {
+  claim identical(result, @pending[..min(@pending.size, 3)])
+
+  @pending.first_items(docket_size)
+}
 
 pub fn Game.hearing(self, number: Number) -> read Hearing { @hearings[number - 1] }
 
@@ -190,6 +205,15 @@ pub fn Game.decide(edit self, seat: Seat, decision: Decision) -> Outcome fails O
   Outcome { followed, reversal }
 }
 
+// For claims: the side that precedent requires, or else the one with more facts, or the defendant.
+spec fn clerks_choice(record: Record, facts: Facts) -> Side {
+  if any ruling in record.rulings { demands(ruling, facts, :plaintiff) } { return :plaintiff }
+  if any ruling in record.rulings { demands(ruling, facts, :defendant) } { return :defendant }
+  for_plaintiff = facts.count(fact => fact.favors is :plaintiff)
+  for_defendant = facts.count(fact => fact.favors is :defendant)
+  if for_plaintiff > for_defendant { :plaintiff } else { :defendant }
+}
+
 // Takes the turn of a judge who is absent. The clerk hears the first case, and follows precedent.
 // If there's none, the plaintiff has to have more facts than the defendant to win.
 pub fn Game.decide_by_clerk(edit self) -> Outcome {
@@ -200,6 +224,13 @@ pub fn Game.decide_by_clerk(edit self) -> Outcome {
   claim @hearings.size == old @hearings.size + 1
   claim @record.rulings[..old @hearings.size] == old @record.rulings
   claim @judges == old @judges
+
+  // It hears case A on the absent judge's turn, and reports truly.
+  spec case = (old self).docket()[0]
+  claim @hearings == old @hearings + [Hearing { case, seat: (old self).turn() }]
+  claim @pending == (old @pending).without(0)
+  claim @record.rulings[old @hearings.size].winner == clerks_choice(old @record, case.facts)
+  claim stands_in(@record, @hearings.size) and is_true_of(result, old @record, @record)
 
   seat = @turn()
   facts = @pending[0].facts

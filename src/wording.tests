@@ -59,6 +59,16 @@ test "a reversal says what fell and what came back" {
     """
 }
 
+test "judges who are level share the win" {
+  scores = [
+    Score { seat: 0, clients: [:clover, :edith], points: 0, reputation: 3 },
+    Score { seat: 1, clients: [:barnaby, :fergus], points: 0, reputation: 2 },
+    Score { seat: 2, clients: [:dunstan, :ivy], points: 0, reputation: 3 },
+  ]
+  expect final_scores(after_one_ruling(), scores)
+    .ends_with("\nJudge Ann and Judge Cy share the win.")
+}
+
 test "the final scores put the winner first" {
   scores = [
     Score { seat: 0, clients: [:clover, :edith], points: 0, reputation: 2 },
