@@ -66,12 +66,24 @@ fn citation(game: Game, number: Number) -> Text {
   "#{number} {title(game.hearing(number).case)}: {winning} outweighs {losing}"
 }
 
+// For claims: the text has a line for each of these rulings, with the label and its whole number.
+pub spec fn cites(text: [u8], label: [u8], rulings: [Number]) -> Bool {
+  every number in rulings {
+    text.contains("\n  " + label + " #" + signed_decimal(number) + " ")
+  }
+}
+
 fn citations(game: Game, label: Str, rulings: [Number]) -> Text {
+  claim cites(result, label, rulings)
+
   rulings.map(number => "\n  {label} {citation(game, number)}").join("")
 }
 
 // Announces the latest ruling.
 pub fn verdict(game: Game, author: Str, outcome: Outcome) -> Text {
+  claim cites(result, "Overturned:", outcome.reversal.overturned)
+  claim cites(result, "Revived:   ", outcome.reversal.revived)
+
   number = game.hearings.size
   winner = game.hearing(number).case.party(game.record.ruling(number).winner)
   cost = outcome.reversal.overturned.size
@@ -91,6 +103,8 @@ pub fn verdict(game: Game, author: Str, outcome: Outcome) -> Text {
 
 // Names the precedents that are in a judge's way, and says what overturning them would cost.
 pub fn precedents_against(game: Game, precedents: [Number]) -> Text {
+  claim cites(result, "Standing:", precedents)
+
   reputation = game.sitting_judge().reputation
   advice = if precedents.size <= reputation {
     " To pay, type `overturn` in place of `rule`."
