@@ -19,6 +19,8 @@ pub type Court {
   session: Session? = none,
   turn_began: MonotonicTime,
 }
+  // No two members share a name.
+  claim @members.all_distinct(member => member.name)
 
 pub fn Court.new(name: Name) -> Court { Court { name, turn_began: Clock.monotonic() } }
 

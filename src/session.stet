@@ -4,7 +4,7 @@ import random
 import ./cases { Case }
 import ./clients { Clients }
 import ./facts { Side }
-import ./game { Decision, Game, Objection, Seat }
+import ./game { Decision, Game, Hearing, Objection, Outcome, Seat, is_true_of }
 import ./mail { Refused }
 import ./protocol { Finding, Page, Party }
 import ./wording
@@ -13,9 +13,18 @@ import ./wording
 const suits_per_villager = 3
 
 pub type Session { pub readonly game: Game, clients: Clients }
+  // A name stands for one seat.
+  claim @game.judges.all_distinct(judge => judge.name)
+  // Clients never change hands.
+  claim every method { identical(@clients, old @clients) }
 
 // The clients have a seed of their own, so that the cases say nothing about them.
 pub fn Session.deal(names: [Text], public_seed: u64, secret_seed: u64) -> Session {
+  proved require names.all_distinct(name => name)
+
+  claim is_permutation(result.game.judges.map(judge => judge.name), names)
+  claim result.game.hearings.is_empty()
+
   var public = random.new(public_seed), secret = random.new(secret_seed), order = copy names
   public.shuffle(edit order)
   dealt = cases.deal(edit public, clients.cast_for(names.size), suits_per_villager)
@@ -24,6 +33,8 @@ pub fn Session.deal(names: [Text], public_seed: u64, secret_seed: u64) -> Sessio
 
 // The order of turns and the cases come from one seed alone, and the clients from the other.
 pub proof fn seeds_are_kept_apart(names: [Text], public: u64, secret: u64, other: u64) {
+  require names.all_distinct(name => name)
+
   claim if Session.deal(names, public, secret) returns a {
     (if Session.deal(names, public, other) returns b { identical(a.game, b.game) })
       and (if Session.deal(names, other, secret) returns c { identical(a.clients, c.clients) })
@@ -83,9 +94,52 @@ pub proof fn other_clients_are_hidden(a: Session, b: Session, name: Str, page: P
 
 // ## Ruling
 
+// For claims: the side that a judge means, or none for a villager who isn't in the case.
+spec fn side_meant(party: Party, case: Case) -> Side? {
+  match party {
+    :side(side) => side
+    :villager(villager) if villager == case.plaintiff => Side.plaintiff
+    :villager(villager) if villager == case.defendant => Side.defendant
+    :villager(_) => none
+  }
+}
+
 // Returns the verdict.
 pub fn Session.rule(edit self, name: Str, finding: Finding) -> Text fails Refused {
+  spec before = old @game
+
   claim Clients.of never called and Clients.final_scores never called
+  claim if fails { identical(self, old self) }
+
+  // **As typed.** What's entered is the case and the party that were typed, on that judge's turn.
+  claim if succeeds {
+    before.sitting_judge().name == name
+      and before.docket().get(finding.slot) is some(case)
+      and @game.hearings == before.hearings + [Hearing { case, seat: before.turn() }]
+      and side_meant(finding.winner, case) == @game.record.rulings[before.hearings.size].winner
+  }
+
+  // **Precedent.** Such a ruling is only refused if it's against precedent, and the judge doesn't
+  // ask to overturn or can't pay. The refusal then cites each precedent.
+  claim if before.sitting_judge().name == name
+      and before.docket().get(finding.slot) is some(case)
+      and side_meant(finding.winner, case) is some(winner) {
+    spec against = before.record.precedents_for(winner.opponent(), case.facts)
+
+    if against.is_empty()
+        or (finding.may_overturn and against.size <= before.sitting_judge().reputation) {
+      succeeds
+    } else {
+      fails Refused { reason } and wording.cites(reason, "Standing:", against)
+    }
+  }
+
+  // The verdict is written from what really happened.
+  claim if succeeds {
+    last Game.decide returned outcome
+      and is_true_of(outcome, before.record, @game.record)
+      and result == verdict_by(name, @game, outcome)
+  }
 
   case = @game.docket().get(finding.slot) else fail @refusal(:no_such_case)
   decision = Decision {
@@ -96,7 +150,11 @@ pub fn Session.rule(edit self, name: Str, finding: Finding) -> Text fails Refuse
 
   seat = @seat_of(name) else panic("nobody joins a court during a game")
   outcome = @game.decide(seat, decision) catch objection { fail @refusal(objection) }
-  wording.verdict(@game, "Judge {name}", outcome)
+  verdict_by(name, @game, outcome)
+}
+
+fn verdict_by(name: Str, game: Game, outcome: Outcome) -> Text {
+  wording.verdict(game, "Judge {name}", outcome)
 }
 
 // Returns the verdict.

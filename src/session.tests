@@ -27,3 +27,28 @@ test "in the same public game, a judge is about as likely to have any pair of cl
     expect_even_spread(sessions.map(session => session.own_clients(name)), 15)
   }
 }
+
+// ## Ruling
+
+fn finding_for(winner: Party, slot: Size) -> Finding {
+  Finding { slot, winner, may_overturn: false }
+}
+
+test "a ruling names a case on the docket and one of its parties" {
+  var session = Session.deal(names, 1, 1)
+  judge = copy session.game.sitting_judge().name
+  case = copy session.game.docket()[1]
+  expect session.rule(judge, finding_for(:side(:plaintiff), 3)) fails Refused {
+    reason: "No case on the docket has that letter.",
+  }
+
+  expect session.rule(judge, finding_for(:villager(:jasper), 1)) fails Refused {
+    reason: "Jasper isn't a party to that case.",
+  }
+
+  winner = case.party(each(Side.all))
+  expect session.rule(judge, finding_for(:villager(winner), 1)).starts_with(
+    "\nJudge {judge} finds for {winner.title}, and makes new law.\n"
+      + "  Entered:    #1 {case.plaintiff.title} v. {case.defendant.title}: "
+  )
+}
