@@ -22,13 +22,15 @@ pub type Court {
   // No two members share a name.
   claim @members.all_distinct(member => member.name)
 
-pub fn Court.new(name: Name) -> Court { Court { name, turn_began: Clock.monotonic() } }
+pub fn Court.new(name: Name, now: MonotonicTime) -> Court { Court { name, turn_began: now } }
 
 pub fn Court.is_empty(self) -> Bool { @members.is_empty() }
 
 pub fn Court.is_deserted(self) -> Bool { @members.all(member => member.visitor is none) }
 
 fn Court.is_playing(self) -> Bool { @session is some(latest) and not latest.game.is_over() }
+
+fn Court.names(self) -> List<Text> { @members.map(member => "{member.name}") }
 
 // ## Coming and going
 
@@ -57,14 +59,14 @@ pub fn Court.join(edit self, visitor: VisitorId, name: Name) -> List<Letter> {
 }
 
 // In a game, the clerk takes the rest of this judge's turns.
-pub fn Court.leave(edit self, visitor: VisitorId) -> List<Letter> {
+pub fn Court.leave(edit self, visitor: VisitorId, now: MonotonicTime) -> List<Letter> {
   member = @members.remove(@position_of(visitor))
   farewell = @announce("Judge {member.name} has left.")
-  if @is_bench_vacant() { farewell + @call_next_case() } else { farewell }
+  if @is_bench_vacant() { farewell + @call_next_case(now) } else { farewell }
 }
 
-pub fn Court.disconnect(edit self, visitor: VisitorId) -> List<Letter> {
-  if not @is_playing() { return @leave(visitor) }
+pub fn Court.disconnect(edit self, visitor: VisitorId, now: MonotonicTime) -> List<Letter> {
+  if not @is_playing() { return @leave(visitor, now) }
   at = @position_of(visitor)
   @members[at].visitor = none
   @announce("Judge {@members[at].name} has been cut off, and their seat is being kept.")
@@ -97,12 +99,17 @@ fn Court.position_of(self, visitor: VisitorId) -> Size {
 
 // ## Playing
 
-pub fn Court.act(edit self, visitor: VisitorId, action: Action) -> List<Letter> {
+pub fn Court.act(
+  edit self,
+  visitor: VisitorId,
+  action: Action,
+  now: MonotonicTime,
+) -> List<Letter> {
   name = @members[@position_of(visitor)].name
   match action {
-    :start => @start()
-    :rule(finding) => @rule(name, finding)
-    :call_clerk => @call_clerk()
+    :start => @start(now)
+    :rule(finding) => @rule(name, finding, now)
+    :call_clerk => @call_clerk(now)
     :show(page) => [Letter { to: visitor, text: @page(name, page) }]
     :say(remark) => @announce("{name} says: {remark}")
   }
@@ -120,7 +127,7 @@ fn Court.roll_call(self) -> Text {
   "On the bench: {names.join(", ")}."
 }
 
-fn Court.start(edit self) -> List<Letter> {
+fn Court.start(edit self, now: MonotonicTime) -> List<Letter> {
   // **Chance.** Each seed is a draw of its own, so neither can be known from the other or from an
   // earlier game.
   claim before Session.deal(_, public_seed, secret_seed) {
@@ -135,8 +142,7 @@ fn Court.start(edit self) -> List<Letter> {
     fail Refused { reason: "A game takes at least {min_judges} judges." }
   }
 
-  names = @members.map(member => "{member.name}")
-  @begin(Session.deal(names, public_seed: new_seed(), secret_seed: new_seed()))
+  @begin(Session.deal(@names(), public_seed: new_seed(), secret_seed: new_seed()), now)
 }
 
 spec fn is_seed_from(draw: CallOf<Random.bytes>, seed: u64) -> Bool {
@@ -145,19 +151,19 @@ spec fn is_seed_from(draw: CallOf<Random.bytes>, seed: u64) -> Bool {
 
 fn new_seed() -> u64 { Random.bytes(8).load_le64(0) }
 
-fn Court.begin(edit self, take session: Session) -> List<Letter> {
+fn Court.begin(edit self, take session: Session, now: MonotonicTime) -> List<Letter> {
   briefings = @tell_each(name => session.briefing(name))
   @session = session
-  briefings + @call_next_case()
+  briefings + @call_next_case(now)
 }
 
-fn Court.rule(edit self, name: Name, finding: Finding) -> List<Letter> {
+fn Court.rule(edit self, name: Name, finding: Finding, now: MonotonicTime) -> List<Letter> {
   verdict = @session_in_play().rule(name, finding)
-  @announce(verdict) + @call_next_case()
+  @announce(verdict) + @call_next_case(now)
 }
 
-fn Court.call_clerk(edit self) -> List<Letter> {
-  time_left = time_to_think - (Clock.monotonic() - @turn_began)
+fn Court.call_clerk(edit self, now: MonotonicTime) -> List<Letter> {
+  time_left = time_to_think - (now - @turn_began)
   edit latest = @session_in_play()
   if time_left > 0s {
     seconds = time_left.ms().ceil_div(1000).with_noun("second", "seconds")
@@ -167,27 +173,23 @@ fn Court.call_clerk(edit self) -> List<Letter> {
   }
 
   verdict = latest.rule_by_clerk()
-  @announce(verdict) + @call_next_case()
+  @announce(verdict) + @call_next_case(now)
 }
 
 // Whether it's the turn of a judge who has left.
 fn Court.is_bench_vacant(self) -> Bool {
-  @session is some(latest)
-    and not latest.game.is_over()
-    and not @members.any(member => member.name == latest.game.sitting_judge().name)
+  @session is some(latest) and latest.game.waits_for_absentee(@names())
 }
 
-fn Court.call_next_case(edit self) -> List<Letter> {
-  var letters = List<Letter>()
-  while @is_bench_vacant() {
-    edit latest = @session else panic("a game has started")
-    verdict = latest.rule_by_clerk()
-    letters += @announce(verdict)
-  }
+fn Court.call_next_case(edit self, now: MonotonicTime) -> List<Letter> {
+  present = @names()
+  edit in_play = @session else panic("a game has started")
+  verdicts = in_play.rule_for_absent(present)
+  @turn_began = now
 
-  @turn_began = Clock.monotonic()
   latest = @session else panic("a game has started")
-  letters + @tell_each(name => latest.position(name))
+  positions = @tell_each(name => latest.position(name))
+  if verdicts.is_empty() { positions } else { @announce(verdicts.join("\n")) + positions }
 }
 
 fn Court.session_in_play(edit self) -> edit Session fails Refused {

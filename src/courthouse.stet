@@ -51,7 +51,7 @@ pub fn Courthouse.admit(edit self) -> VisitorId {
 
 pub fn Courthouse.disconnect(edit self, edit tx: Tx, id: VisitorId) {
   if @visitors.at_to_edit(id).court.take() is some(name) {
-    @deliver(edit tx, @courts.at_to_edit(name).disconnect(id))
+    @deliver(edit tx, @courts.at_to_edit(name).disconnect(id, Clock.monotonic()))
     @note_departure(name)
   }
 
@@ -63,7 +63,7 @@ pub fn Courthouse.disconnect(edit self, edit tx: Tx, id: VisitorId) {
 // Opens the court if nobody is in it yet.
 pub fn Courthouse.join(edit self, edit tx: Tx, id: VisitorId, name: Name, judge: Name) {
   @check_not_seated(id)
-  letters = @courts.get_or_insert(name, Court(name)).join(id, judge)
+  letters = @courts.get_or_insert(name, Court(name, Clock.monotonic())).join(id, judge)
   @seat(id, name)
   @deliver(edit tx, letters)
 }
@@ -91,7 +91,7 @@ fn Courthouse.seat(edit self, id: VisitorId, name: Name) {
 pub fn Courthouse.leave(edit self, edit tx: Tx, id: VisitorId) {
   name = @court_of(id)
   @visitors.at_to_edit(id).court = none
-  @deliver(edit tx, @courts.at_to_edit(name).leave(id))
+  @deliver(edit tx, @courts.at_to_edit(name).leave(id, Clock.monotonic()))
   @note_departure(name)
   @tell(edit tx, id, "You have left the court of {name}.")
 }
@@ -106,7 +106,7 @@ fn Courthouse.court_of(self, id: VisitorId) -> Name {
 
 pub fn Courthouse.act(edit self, edit tx: Tx, id: VisitorId, action: Action) {
   name = @court_of(id)
-  @deliver(edit tx, @courts.at_to_edit(name).act(id, action))
+  @deliver(edit tx, @courts.at_to_edit(name).act(id, action, Clock.monotonic()))
 }
 
 // ## Closing courts

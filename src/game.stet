@@ -56,6 +56,11 @@ pub fn Game.turn(self) -> Seat { @hearings.size % @judges.size }
 
 pub fn Game.sitting_judge(self) -> read Judge { @judges[@turn()] }
 
+// Whether it's the turn of a judge who isn't one of these.
+pub fn Game.waits_for_absentee(self, present: [Text]) -> Bool {
+  not @is_over() and not present.has(@sitting_judge().name)
+}
+
 // The cases that the sitting judge may choose from.
 pub fn Game.docket(self) -> [Case] {
   claim identical(result, @pending[..min(@pending.size, 3)])

@@ -161,9 +161,26 @@ fn verdict_by(name: Str, game: Game, outcome: Outcome) -> Text {
 pub fn Session.rule_by_clerk(edit self) -> Text {
   claim Clients.of never called and Clients.final_scores never called
 
-  author = "The clerk, sitting in for Judge {@game.sitting_judge().name},"
-  outcome = @game.decide_by_clerk()
-  wording.verdict(@game, author, outcome)
+  clerk_rules(edit @game)
+}
+
+// Has the clerk take turns until it's the turn of a judge who is present. Returns the verdicts.
+pub fn Session.rule_for_absent(edit self, present: [Text]) -> List<Text> {
+  claim Clients.of never called and Clients.final_scores never called
+
+  clerk_rules_for_absent(edit @game, present)
+}
+
+fn clerk_rules(edit game: Game) -> Text {
+  author = "The clerk, sitting in for Judge {game.sitting_judge().name},"
+  outcome = game.decide_by_clerk()
+  wording.verdict(game, author, outcome)
+}
+
+fn clerk_rules_for_absent(edit game: Game, present: [Text]) -> List<Text> {
+  var verdicts = List<Text>()
+  while game.waits_for_absentee(present) { verdicts.push(clerk_rules(edit game)) }
+  verdicts
 }
 
 fn side_of(party: Party, case: Case) -> Side {
