@@ -21,6 +21,22 @@ pub type Court {
 }
   // No two members share a name.
   claim @members.all_distinct(member => member.name)
+  // A game in progress is never replaced, and none of its rulings is lost.
+  claim every pub method {
+    if (old self).is_playing() and old @session is some(earlier) {
+      @session is some(later) and later.continues(earlier)
+    }
+  }
+  // **Turns.** Except by `act`, a turn is only taken for a judge who has left.
+  claim every pub method except [act] { @ruled_only_for_leavers(after: (old self).turns_taken()) }
+
+spec fn Court.turns_taken(self) -> Int {
+  if @session is some(latest) { latest.game.hearings.size } else { 0 }
+}
+
+spec fn Court.ruled_only_for_leavers(self, after: Int) -> Bool {
+  if @session is some(latest) { latest.game.had_only_absentees(after, @names()) }
+}
 
 pub fn Court.new(name: Name, now: MonotonicTime) -> Court { Court { name, turn_began: now } }
 
@@ -92,6 +108,10 @@ pub fn Court.resume(edit self, visitor: VisitorId, key: Str) -> Resumption? {
 // begins to gather for another.
 fn Court.release_empty_seats(edit self) { @members.retain(member => member.visitor is not none) }
 
+spec fn Court.is_seated_as(self, visitor: VisitorId, name: Str) -> Bool {
+  any member in @members { member.visitor == visitor and member.name == name }
+}
+
 fn Court.position_of(self, visitor: VisitorId) -> Size {
   @members.find_where(member => member.visitor == visitor)
     else panic("the courthouse only sends a visitor to their own court")
@@ -105,6 +125,29 @@ pub fn Court.act(
   action: Action,
   now: MonotonicTime,
 ) -> List<Letter> {
+  spec before = old self
+
+  // A ruling is passed on as it was typed, in the name of whoever has this visitor's seat.
+  claim before Session.rule(_, judge, finding) {
+    before.is_seated_as(visitor, judge) and action == :rule(finding)
+  }
+
+  claim if succeeds and action is :rule(_) { Session.rule returned _ }
+
+  // **Turns.** Nobody else takes the turn of a judge who is still a member, except that the clerk
+  // can be called once they've had two minutes.
+  claim if before.is_playing() and before.session is some(earlier) {
+    spec may_take_turn = match action {
+      :rule(_) => before.is_seated_as(visitor, earlier.game.sitting_judge().name)
+      :call_clerk => now - before.turn_began >= 2m
+      :start | :show(_) | :say(_) => false
+    }
+
+    @ruled_only_for_leavers(after: before.turns_taken() + if may_take_turn { 1 } else { 0 })
+  }
+
+  claim if @turns_taken() != before.turns_taken() { @turn_began == now }
+
   name = @members[@position_of(visitor)].name
   match action {
     :start => @start(now)

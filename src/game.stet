@@ -25,17 +25,19 @@ pub type Game {
   // Each ruling has its hearing, at the same position, and was made on that case's facts.
   claim @hearings.size == @record.rulings.size
   claim every at, hearing in @hearings { hearing.case.facts == @record.rulings[at].facts }
-  // **Order of turns.** They go round the bench from its first seat, and nobody changes seats.
+  // **Order of turns.** They go round the bench from its first seat.
   claim every at, hearing in @hearings { hearing.seat == at % @judges.size }
-  claim every method {
-    @judges.size == (old @judges).size
-      and every seat, judge in old @judges { @judges[seat].name == judge.name }
-  }
-  claim every method { keeps_rulings(old @record.rulings, @record.rulings) }
-  claim every method {
-    (old @hearings).size <= @hearings.size
-      and every at, hearing in old @hearings { @hearings[at] == hearing }
-  }
+  claim every method { @continues(old self) }
+
+// For claims: this is the same game, with the same judges in the same seats, and nothing that had
+// been heard or ruled has been removed or rewritten.
+pub spec fn Game.continues(self, earlier: Game) -> Bool {
+  @judges.size == earlier.judges.size
+    and (every seat, judge in earlier.judges { @judges[seat].name == judge.name })
+    and earlier.hearings.size <= @hearings.size
+    and (every at, hearing in earlier.hearings { @hearings[at] == hearing })
+    and keeps_rulings(earlier.record.rulings, @record.rulings)
+}
 
 pub fn Game.new(names: [Text], take cases: List<Case>) -> Game {
   require names.size > 0
@@ -59,6 +61,14 @@ pub fn Game.sitting_judge(self) -> read Judge { @judges[@turn()] }
 // Whether it's the turn of a judge who isn't one of these.
 pub fn Game.waits_for_absentee(self, present: [Text]) -> Bool {
   not @is_over() and not present.has(@sitting_judge().name)
+}
+
+// For claims: from this position in the record on, every turn was that of a judge who isn't
+// present.
+pub spec fn Game.had_only_absentees(self, from: Int, present: [Text]) -> Bool {
+  every at, hearing in @hearings {
+    if at >= from { not present.has(@judges[hearing.seat].name) }
+  }
 }
 
 // The cases that the sitting judge may choose from.

@@ -15,8 +15,12 @@ const suits_per_villager = 3
 pub type Session { pub readonly game: Game, clients: Clients }
   // A name stands for one seat.
   claim @game.judges.all_distinct(judge => judge.name)
-  // Clients never change hands.
-  claim every method { identical(@clients, old @clients) }
+  claim every method { @continues(old self) }
+
+// For claims: this is the same game, and no client has changed hands.
+pub spec fn Session.continues(self, earlier: Session) -> Bool {
+  @game.continues(earlier.game) and identical(@clients, earlier.clients)
+}
 
 // The clients have a seed of their own, so that the cases say nothing about them.
 pub fn Session.deal(names: [Text], public_seed: u64, secret_seed: u64) -> Session {
@@ -160,6 +164,7 @@ fn verdict_by(name: Str, game: Game, outcome: Outcome) -> Text {
 // Returns the verdict.
 pub fn Session.rule_by_clerk(edit self) -> Text {
   claim Clients.of never called and Clients.final_scores never called
+  claim @game.hearings.size == old @game.hearings.size + 1
 
   clerk_rules(edit @game)
 }
@@ -167,6 +172,8 @@ pub fn Session.rule_by_clerk(edit self) -> Text {
 // Has the clerk take turns until it's the turn of a judge who is present. Returns the verdicts.
 pub fn Session.rule_for_absent(edit self, present: [Text]) -> List<Text> {
   claim Clients.of never called and Clients.final_scores never called
+  claim @game.had_only_absentees(old @game.hearings.size, present)
+  claim not @game.waits_for_absentee(present)
 
   clerk_rules_for_absent(edit @game, present)
 }
@@ -178,8 +185,18 @@ fn clerk_rules(edit game: Game) -> Text {
 }
 
 fn clerk_rules_for_absent(edit game: Game, present: [Text]) -> List<Text> {
+  claim game.had_only_absentees(old game.hearings.size, present)
+  claim not game.waits_for_absentee(present)
+  claim game.continues(old game)
+
   var verdicts = List<Text>()
-  while game.waits_for_absentee(present) { verdicts.push(clerk_rules(edit game)) }
+  while game.waits_for_absentee(present) {
+    invariant game.had_only_absentees(old game.hearings.size, present)
+    invariant game.continues(old game)
+
+    verdicts.push(clerk_rules(edit game))
+  }
+
   verdicts
 }
 
