@@ -19,8 +19,23 @@ pub type Court {
   session: Session? = none,
   turn_began: MonotonicTime,
 }
-  // No two members share a name.
+  // No two members share a name, or a connection.
   claim @members.all_distinct(member => member.name)
+  claim every at, member in @members {
+    every other in 0..at {
+      member.visitor is none or @members[other].visitor != member.visitor
+    }
+  }
+  // **Seats.** Joining and resuming are the only ways into a seat.
+  claim every pub method except [join, resume] {
+    every member in @members {
+      any was in old @members {
+        was.name == member.name
+          and was.key == member.key
+          and (member.visitor is none or member.visitor == was.visitor)
+      }
+    }
+  }
   // A game in progress is never replaced, and none of its rulings is lost.
   claim every pub method {
     if (old self).is_playing() and old @session is some(earlier) {
@@ -51,6 +66,21 @@ fn Court.names(self) -> List<Text> { @members.map(member => "{member.name}") }
 // ## Coming and going
 
 pub fn Court.join(edit self, visitor: VisitorId, name: Name) -> List<Letter> {
+  require not @has_visitor(visitor)
+
+  // Nobody joins during a game. Otherwise there's room for five, under different names.
+  spec here = (old @members).filter(member => member.visitor is not none)
+  claim fails
+    == ((old self).is_playing()
+      or here.size >= 5
+      or here.any(member => member.name.equals_no_case_ascii(name)))
+
+  // The new seat's key is 16 bytes that were drawn for it.
+  claim if succeeds {
+    last Random.bytes(16) returned drawn
+      and @members == here + [Member { name, key: codec.hex(drawn), visitor }]
+  }
+
   if @is_playing() {
     fail Refused { reason: "That court is in the middle of a game." }
   }
@@ -76,12 +106,20 @@ pub fn Court.join(edit self, visitor: VisitorId, name: Name) -> List<Letter> {
 
 // In a game, the clerk takes the rest of this judge's turns.
 pub fn Court.leave(edit self, visitor: VisitorId, now: MonotonicTime) -> List<Letter> {
+  claim not @has_visitor(visitor)
+  claim every member in old @members { @members.has(member) == (member.visitor != visitor) }
+
   member = @members.remove(@position_of(visitor))
   farewell = @announce("Judge {member.name} has left.")
   if @is_bench_vacant() { farewell + @call_next_case(now) } else { farewell }
 }
 
 pub fn Court.disconnect(edit self, visitor: VisitorId, now: MonotonicTime) -> List<Letter> {
+  claim not @has_visitor(visitor)
+
+  // In a game, the seat is kept.
+  claim if (old self).is_playing() { @names() == (old self).names() }
+
   if not @is_playing() { return @leave(visitor, now) }
   at = @position_of(visitor)
   @members[at].visitor = none
@@ -93,6 +131,18 @@ pub data Resumption { letters: List<Letter>, replaced: VisitorId? }
 
 // Gives the visitor the seat that has this key, or returns none if no seat does.
 pub fn Court.resume(edit self, visitor: VisitorId, key: Str) -> Resumption? {
+  require not @has_visitor(visitor)
+
+  claim (result is not none) == (old @members).any(member => member.key == key)
+  claim if result is none { identical(self, old self) }
+  claim if result is some(resumption) {
+    any at, was in old @members {
+      was.key == key
+        and resumption.replaced == was.visitor
+        and @members == (old @members).with_item_at(at, Member { ..was, visitor })
+    }
+  }
+
   at = try @members.find_where(member => sha256.constant_time_eq(member.key, key))
   replaced = replace(edit @members[at].visitor, visitor)
   name = @members[at].name
@@ -107,6 +157,10 @@ pub fn Court.resume(edit self, visitor: VisitorId, key: Str) -> Resumption? {
 // Once a game is over, those who are away can still come back for the scores, until the court
 // begins to gather for another.
 fn Court.release_empty_seats(edit self) { @members.retain(member => member.visitor is not none) }
+
+fn Court.has_visitor(self, visitor: VisitorId) -> Bool {
+  @members.any(member => member.visitor == visitor)
+}
 
 spec fn Court.is_seated_as(self, visitor: VisitorId, name: Str) -> Bool {
   any member in @members { member.visitor == visitor and member.name == name }
@@ -177,6 +231,16 @@ fn Court.start(edit self, now: MonotonicTime) -> List<Letter> {
     Random.bytes.calls.size == 2
       and is_seed_from(Random.bytes.calls[0], public_seed)
       and is_seed_from(Random.bytes.calls[1], secret_seed)
+  }
+
+  // The game is the one that was dealt, to the members who are connected.
+  claim fails
+    == ((old self).is_playing() or (old @members).count(member => member.visitor is not none) < 3)
+  claim if succeeds {
+    last Session.deal(names, _, _) returned dealt
+      and names == @names()
+      and @session is some(latest)
+      and latest.continues(dealt)
   }
 
   if @is_playing() { fail Refused { reason: "The game has already started." } }
