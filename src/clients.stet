@@ -21,6 +21,11 @@ pub fn deal(edit rng: Rng, judge_count: Size) -> Clients {
 // Until the game is over, only the judge in this seat may be told.
 pub fn Clients.of(self, seat: Seat) -> [Villager] { @by_seat[seat] }
 
+// For claims: this seat has the same clients in both.
+pub spec fn Clients.agrees_at(self, seat: Int, other: Clients) -> Bool {
+  @by_seat.get(seat) == other.by_seat.get(seat)
+}
+
 // A point for each standing ruling that one of these villagers won.
 pub fn points(game: Game, villagers: [Villager]) -> Int {
   claim result

@@ -1,9 +1,11 @@
 // One court: the judges who have joined it, their game, and what each of them is told.
+part secrecy
+
 import codec
 import sha256
-import ./mail { Letter, Refused, VisitorId }
+import ./mail { Letter, Refused, VisitorId, mail_for }
 import ./protocol { Action, Finding, Name, Page }
-import ./session { Session }
+import ./session { Session, after_clerk_rules_for_absent }
 
 const min_judges = 3
 const max_judges = 5
@@ -44,6 +46,8 @@ pub type Court {
   }
   // **Turns.** Except by `act`, a turn is only taken for a judge who has left.
   claim every pub method except [act] { @ruled_only_for_leavers(after: (old self).turns_taken()) }
+  // The game never waits for a judge who has left.
+  claim every pub method { (old self).is_bench_vacant() or not @is_bench_vacant() }
 
 spec fn Court.turns_taken(self) -> Int {
   if @session is some(latest) { latest.game.hearings.size } else { 0 }
@@ -63,13 +67,17 @@ fn Court.is_playing(self) -> Bool { @session is some(latest) and not latest.game
 
 fn Court.names(self) -> List<Text> { @members.map(member => "{member.name}") }
 
+spec fn connected(members: [Member]) -> [Member] {
+  members.filter(member => member.visitor is not none)
+}
+
 // ## Coming and going
 
 pub fn Court.join(edit self, visitor: VisitorId, name: Name) -> List<Letter> {
   require not @has_visitor(visitor)
 
   // Nobody joins during a game. Otherwise there's room for five, under different names.
-  spec here = (old @members).filter(member => member.visitor is not none)
+  spec here = connected(old @members)
   claim fails
     == ((old self).is_playing()
       or here.size >= 5
@@ -110,8 +118,8 @@ pub fn Court.leave(edit self, visitor: VisitorId, now: MonotonicTime) -> List<Le
   claim every member in old @members { @members.has(member) == (member.visitor != visitor) }
 
   member = @members.remove(@position_of(visitor))
-  farewell = @announce("Judge {member.name} has left.")
-  if @is_bench_vacant() { farewell + @call_next_case(now) } else { farewell }
+  farewell = "Judge {member.name} has left."
+  if @is_bench_vacant() { @call_next_case(farewell, now) } else { @announce(farewell) }
 }
 
 pub fn Court.disconnect(edit self, visitor: VisitorId, now: MonotonicTime) -> List<Letter> {
@@ -160,6 +168,10 @@ fn Court.release_empty_seats(edit self) { @members.retain(member => member.visit
 
 fn Court.has_visitor(self, visitor: VisitorId) -> Bool {
   @members.any(member => member.visitor == visitor)
+}
+
+spec fn Court.name_of(self, visitor: VisitorId) -> Name? {
+  @members.first_where(member => member.visitor == visitor)?.name
 }
 
 spec fn Court.is_seated_as(self, visitor: VisitorId, name: Str) -> Bool {
@@ -234,14 +246,15 @@ fn Court.start(edit self, now: MonotonicTime) -> List<Letter> {
   }
 
   // The game is the one that was dealt, to the members who are connected.
-  claim fails
-    == ((old self).is_playing() or (old @members).count(member => member.visitor is not none) < 3)
+  claim fails == ((old self).is_playing() or connected(old @members).size < 3)
   claim if succeeds {
     last Session.deal(names, _, _) returned dealt
       and names == @names()
       and @session is some(latest)
-      and latest.continues(dealt)
+      and identical(latest, dealt)
   }
+
+  claim if succeeds { result == @briefings() + @positions() }
 
   if @is_playing() { fail Refused { reason: "The game has already started." } }
   @release_empty_seats()
@@ -249,7 +262,9 @@ fn Court.start(edit self, now: MonotonicTime) -> List<Letter> {
     fail Refused { reason: "A game takes at least {min_judges} judges." }
   }
 
-  @begin(Session.deal(@names(), public_seed: new_seed(), secret_seed: new_seed()), now)
+  @session = Session.deal(@names(), public_seed: new_seed(), secret_seed: new_seed())
+  @turn_began = now
+  @briefings() + @positions()
 }
 
 spec fn is_seed_from(draw: CallOf<Random.bytes>, seed: u64) -> Bool {
@@ -258,15 +273,14 @@ spec fn is_seed_from(draw: CallOf<Random.bytes>, seed: u64) -> Bool {
 
 fn new_seed() -> u64 { Random.bytes(8).load_le64(0) }
 
-fn Court.begin(edit self, take session: Session, now: MonotonicTime) -> List<Letter> {
-  briefings = @tell_each(name => session.briefing(name))
-  @session = session
-  briefings + @call_next_case(now)
+fn Court.briefings(self) -> List<Letter> {
+  latest = @session else panic("a game has started")
+  @tell_each(name => latest.briefing(name))
 }
 
 fn Court.rule(edit self, name: Name, finding: Finding, now: MonotonicTime) -> List<Letter> {
   verdict = @session_in_play().rule(name, finding)
-  @announce(verdict) + @call_next_case(now)
+  @call_next_case(verdict, now)
 }
 
 fn Court.call_clerk(edit self, now: MonotonicTime) -> List<Letter> {
@@ -280,7 +294,7 @@ fn Court.call_clerk(edit self, now: MonotonicTime) -> List<Letter> {
   }
 
   verdict = latest.rule_by_clerk()
-  @announce(verdict) + @call_next_case(now)
+  @call_next_case(verdict, now)
 }
 
 // Whether it's the turn of a judge who has left.
@@ -288,15 +302,31 @@ fn Court.is_bench_vacant(self) -> Bool {
   @session is some(latest) and latest.game.waits_for_absentee(@names())
 }
 
-fn Court.call_next_case(edit self, now: MonotonicTime) -> List<Letter> {
-  present = @names()
-  edit in_play = @session else panic("a game has started")
-  verdicts = in_play.rule_for_absent(present)
-  @turn_began = now
+// Announces the news, has the clerk rule for any judges who have left, and starts the next turn.
+fn Court.call_next_case(edit self, news: Str, now: MonotonicTime) -> List<Letter> {
+  claim identical(self, Court { ..old self, session: @session, turn_began: now })
+  claim old @session is some(earlier)
+    and @session is some(later)
+    and after_clerk_rules_for_absent(earlier.game, @names()) is (game, verdicts)
+    and identical(later.game, game)
+    and later.continues(earlier)
+    and game.had_only_absentees(earlier.game.hearings.size, @names())
+    and result == @next_case_letters(news, verdicts)
 
+  present = @names()
+  edit latest = @session else panic("a game has started")
+  verdicts = latest.rule_for_absent(present)
+  @turn_began = now
+  @next_case_letters(news, verdicts)
+}
+
+fn Court.next_case_letters(self, news: Str, verdicts: [Text]) -> List<Letter> {
+  @announce(news + verdicts.map(verdict => "\n{verdict}").join("")) + @positions()
+}
+
+fn Court.positions(self) -> List<Letter> {
   latest = @session else panic("a game has started")
-  positions = @tell_each(name => latest.position(name))
-  if verdicts.is_empty() { positions } else { @announce(verdicts.join("\n")) + positions }
+  @tell_each(name => latest.position(name))
 }
 
 fn Court.session_in_play(edit self) -> edit Session fails Refused {
@@ -315,5 +345,13 @@ fn Court.announce(self, text: Str) -> List<Letter> { @tell_each(_ => text) }
 
 // Sends each judge who is connected the text that's written for their name.
 fn Court.tell_each(self, write: fn(Name) -> Text) -> List<Letter> {
+  claim every visitor: VisitorId {
+    if @members.first_where(member => member.visitor == visitor) is some(member) {
+      mail_for(visitor, result) == [Letter { to: visitor, text: write(member.name) }]
+    } else {
+      mail_for(visitor, result).is_empty()
+    }
+  }
+
   @members.filter_map(member => Letter { to: try member.visitor, text: write(member.name) })
 }

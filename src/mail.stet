@@ -5,5 +5,10 @@ pub type VisitorId = distinct Int
 // One or more lines, without the last newline.
 pub data Letter { to: VisitorId, text: Text }
 
+// For claims: the letters that one visitor gets, in order.
+pub spec fn mail_for(visitor: VisitorId, letters: [Letter]) -> [Letter] {
+  letters.filter(letter => letter.to == visitor)
+}
+
 // A command that's turned down changes nothing, and only its sender hears why.
 pub data Refused { reason: Text }

@@ -85,6 +85,15 @@ fn next_turn(game: Game, name: Str, reminder: Str) -> Text {
   "{docket}\nYour turn. {reminder}\nPick a case and a winner, as in `{example}`."
 }
 
+// For claims: the clients that this judge may know of are the same in both. Those are the judge's
+// own, and everyone's once the game is over.
+pub spec fn Session.has_same_clients_for(self, name: Str, other: Session) -> Bool {
+  if @game.is_over() { return identical(@clients, other.clients) }
+  every seat, judge in @game.judges {
+    if judge.name == name { @clients.agrees_at(seat, other.clients) }
+  }
+}
+
 // **Secrecy.** Until the game is over, nothing that a judge is shown depends on who has the other
 // clients.
 pub proof fn other_clients_are_hidden(a: Session, b: Session, name: Str, page: Page) {
@@ -174,8 +183,16 @@ pub fn Session.rule_for_absent(edit self, present: [Text]) -> List<Text> {
   claim Clients.of never called and Clients.final_scores never called
   claim @game.had_only_absentees(old @game.hearings.size, present)
   claim not @game.waits_for_absentee(present)
+  claim identical((@game, result), after_clerk_rules_for_absent(old @game, present))
 
   clerk_rules_for_absent(edit @game, present)
+}
+
+// For claims, which can't make a call that edits.
+pub fn after_clerk_rules_for_absent(game: Game, present: [Text]) -> (Game, List<Text>) {
+  var after = copy game
+  verdicts = clerk_rules_for_absent(edit after, present)
+  (after, verdicts)
 }
 
 fn clerk_rules(edit game: Game) -> Text {
