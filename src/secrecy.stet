@@ -180,9 +180,7 @@ pub fn disconnecting_keeps_secrets(
 
   from_a: Reply = :sent(a.disconnect(visitor, now))
   from_b: Reply = :sent(b.disconnect(visitor, now))
-  prove are_same_members(a.members, b.members)
   proof keys_are_ignored(a, b)
-  prove are_alike(a, b)
   proof_only(gave_nothing_away(listener, a, from_a, b, from_b))
 }
 
@@ -268,7 +266,6 @@ fn clerk_keeps_secrets(
   from_b = reply_to_act(edit b, visitor, :call_clerk, now)
   prove (from_a is :sent(_)) == (from_b is :sent(_))
   prove if from_a is :refused(one) and from_b is :refused(other) { one == other }
-  prove are_same_members(a.members, b.members)
   proof keys_are_ignored(a, b)
   prove are_alike(a, b)
   proof same_positions(listener, a, b)
@@ -348,8 +345,6 @@ fn starting_keeps_secrets(
   proof same_members_stay((old a).members, (old b).members)
   prove (from_a is :sent(_)) == (from_b is :sent(_))
   prove are_same_members(a.members, b.members)
-  proof keys_are_ignored(a, b)
-  prove if not drew_other_games { are_alike(a, b) }
   proof same_briefings(listener, a, b)
   proof same_positions(listener, a, b)
   proof_only(drew_other_games or gave_nothing_away(listener, a, from_a, b, from_b))

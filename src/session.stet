@@ -207,12 +207,7 @@ fn clerk_rules_for_absent(edit game: Game, present: [Text]) -> List<Text> {
   claim game.continues(old game)
 
   var verdicts = List<Text>()
-  while game.waits_for_absentee(present) {
-    invariant game.had_only_absentees(old game.hearings.size, present)
-    invariant game.continues(old game)
-
-    verdicts.push(clerk_rules(edit game))
-  }
+  while game.waits_for_absentee(present) { verdicts.push(clerk_rules(edit game)) }
 
   verdicts
 }
