@@ -321,7 +321,24 @@ fn Court.call_next_case(edit self, news: Str, now: MonotonicTime) -> List<Letter
 }
 
 fn Court.next_case_letters(self, news: Str, verdicts: [Text]) -> List<Letter> {
-  @announce(news + verdicts.map(verdict => "\n{verdict}").join("")) + @positions()
+  claim every visitor: VisitorId {
+    spec mail = mail_for(visitor, result)
+
+    if @name_of(visitor) is some(name) and @session is some(latest) {
+      mail == [
+        Letter { to: visitor, text: bulletin(news, verdicts) },
+        Letter { to: visitor, text: latest.position(name) },
+      ]
+    } else {
+      mail.is_empty()
+    }
+  }
+
+  @announce(bulletin(news, verdicts)) + @positions()
+}
+
+fn bulletin(news: Str, verdicts: [Text]) -> Text {
+  news + verdicts.map(verdict => "\n{verdict}").join("")
 }
 
 fn Court.positions(self) -> List<Letter> {

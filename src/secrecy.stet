@@ -60,6 +60,18 @@ proof fn same_pages(listener: VisitorId, a: Court, b: Court) {
   }
 }
 
+proof fn same_position(listener: VisitorId, a: Court, b: Court) {
+  claim if are_alike(a, b)
+      and have_same_secrets_for(listener, a, b)
+      and a.name_of(listener) is some(name)
+      and a.session is some(one)
+      and b.session is some(other)
+      and one.position(name) returns x
+      and other.position(name) returns y {
+    x == y
+  }
+}
+
 proof fn same_positions(listener: VisitorId, a: Court, b: Court) {
   claim if are_alike(a, b)
       and have_same_secrets_for(listener, a, b)
@@ -97,6 +109,10 @@ proof fn same_members_stay(a: [Member], b: [Member]) {
 }
 
 type Reply = sent(List<Letter>) | refused(Refused)
+
+spec fn Reply.mail_for(self, listener: VisitorId) -> [Letter] {
+  if self is :sent(letters) { mail_for(listener, letters) } else { [] }
+}
 
 fn reply_to_join(edit court: Court, visitor: VisitorId, name: Name) -> Reply {
   :sent(court.join(visitor, name) catch refusal { return :refused(refusal) })
@@ -164,7 +180,12 @@ pub fn leaving_keeps_secrets(
   prove are_same_members(a.members, b.members)
   proof keys_are_ignored(a, b)
   prove are_alike(a, b)
-  proof same_positions(listener, a, b)
+  proof same_position(listener, a, b)
+  spec one = from_a.mail_for(listener)
+  spec other = from_b.mail_for(listener)
+  prove one.size == other.size and one.size <= 2
+  prove if one.size > 0 { one[0] == other[0] }
+  prove if one.size > 1 and have_same_secrets_for(listener, a, b) { one[1] == other[1] }
   proof_only(gave_nothing_away(listener, a, from_a, b, from_b))
 }
 
@@ -243,11 +264,19 @@ fn ruling_keeps_secrets(
   proof keys_are_ignored(a, b)
   from_a = reply_to_act(edit a, visitor, :rule(finding), now)
   from_b = reply_to_act(edit b, visitor, :rule(finding), now)
+  spec at = (old a).position_of(visitor)
+  prove at == (old b).position_of(visitor)
+  prove (old a).members[at].name == (old b).members[at].name
   prove (from_a is :sent(_)) == (from_b is :sent(_))
   prove are_same_members(a.members, b.members)
   proof keys_are_ignored(a, b)
   prove are_alike(a, b)
-  proof same_positions(listener, a, b)
+  proof same_position(listener, a, b)
+  spec one = from_a.mail_for(listener)
+  spec other = from_b.mail_for(listener)
+  prove one.size == other.size and one.size <= 2
+  prove if one.size > 0 { one[0] == other[0] }
+  prove if one.size > 1 and have_same_secrets_for(listener, a, b) { one[1] == other[1] }
   proof_only(gave_nothing_away(listener, a, from_a, b, from_b))
 }
 
@@ -268,7 +297,12 @@ fn clerk_keeps_secrets(
   prove if from_a is :refused(one) and from_b is :refused(other) { one == other }
   proof keys_are_ignored(a, b)
   prove are_alike(a, b)
-  proof same_positions(listener, a, b)
+  proof same_position(listener, a, b)
+  spec one = from_a.mail_for(listener)
+  spec other = from_b.mail_for(listener)
+  prove one.size == other.size and one.size <= 2
+  prove if one.size > 0 { one[0] == other[0] }
+  prove if one.size > 1 and have_same_secrets_for(listener, a, b) { one[1] == other[1] }
   proof_only(gave_nothing_away(listener, a, from_a, b, from_b))
 }
 

@@ -46,9 +46,7 @@ pub proof fn seeds_are_kept_apart(names: [Text], public: u64, secret: u64, other
 }
 
 // This is none for someone who joined the court after the game had ended.
-fn Session.seat_of(self, name: Str) -> Seat? {
-  @game.judges.find_where(judge => judge.name == name)
-}
+fn seat_of(game: Game, name: Str) -> Seat? { game.judges.find_where(judge => judge.name == name) }
 
 // ## What a judge is shown
 
@@ -67,7 +65,7 @@ pub fn Session.page(self, name: Str, page: Page) -> Text {
 }
 
 fn Session.own_clients(self, name: Str) -> Text {
-  seat = @seat_of(name) else return "You have no clients until the next game."
+  seat = seat_of(@game, name) else return "You have no clients until the next game."
   "Your secret clients are {wording.villagers(@clients.of(seat))}."
 }
 
@@ -98,7 +96,7 @@ pub spec fn Session.has_same_clients_for(self, name: Str, other: Session) -> Boo
 // clients.
 pub proof fn other_clients_are_hidden(a: Session, b: Session, name: Str, page: Page) {
   require identical(a.game, b.game) and not a.game.is_over()
-  require if a.seat_of(name) is some(seat) { a.clients.of(seat) == b.clients.of(seat) }
+  require if seat_of(a.game, name) is some(seat) { a.clients.of(seat) == b.clients.of(seat) }
 
   claim a.briefing(name) == b.briefing(name)
   claim a.position(name) == b.position(name)
@@ -154,16 +152,31 @@ pub fn Session.rule(edit self, name: Str, finding: Finding) -> Text fails Refuse
       and result == verdict_by(name, @game, outcome)
   }
 
-  case = @game.docket().get(finding.slot) else fail @refusal(:no_such_case)
+  claim if succeeds {
+    identical((@game, result), after_judge_rules(before, name, finding))
+  }
+
+  judge_rules(edit @game, name, finding)
+}
+
+// For claims, which can't make a call that edits.
+fn after_judge_rules(game: Game, name: Str, finding: Finding) -> (Game, Text) {
+  var after = copy game
+  verdict = judge_rules(edit after, name, finding)
+  (after, verdict)
+}
+
+fn judge_rules(edit game: Game, name: Str, finding: Finding) -> Text {
+  case = game.docket().get(finding.slot) else fail refusal(game, :no_such_case)
   decision = Decision {
     slot: finding.slot,
     winner: side_of(finding.winner, case),
     may_overturn: finding.may_overturn,
   }
 
-  seat = @seat_of(name) else panic("nobody joins a court during a game")
-  outcome = @game.decide(seat, decision) catch objection { fail @refusal(objection) }
-  verdict_by(name, @game, outcome)
+  seat = seat_of(game, name) else panic("nobody joins a court during a game")
+  outcome = game.decide(seat, decision) catch objection { fail refusal(game, objection) }
+  verdict_by(name, game, outcome)
 }
 
 fn verdict_by(name: Str, game: Game, outcome: Outcome) -> Text {
@@ -220,13 +233,13 @@ fn side_of(party: Party, case: Case) -> Side {
   }
 }
 
-fn Session.refusal(self, objection: Objection) -> Refused {
+fn refusal(game: Game, objection: Objection) -> Refused {
   Refused {
     reason: match objection {
-      :out_of_turn => "It's Judge {@game.sitting_judge().name}'s turn."
+      :out_of_turn => "It's Judge {game.sitting_judge().name}'s turn."
       :no_such_case => "No case on the docket has that letter."
       :bound_by(precedents) | :cannot_afford(precedents) =>
-        wording.precedents_against(@game, precedents)
+        wording.precedents_against(game, precedents)
     },
   }
 }
