@@ -46,6 +46,12 @@ pub type Court {
   }
   // **Turns.** Except by `act`, a turn is only taken for a judge who has left.
   claim every pub method except [act] { @ruled_only_for_leavers(after: (old self).turns_taken()) }
+  // The time to think only starts again with a new turn or a new game.
+  claim every pub method {
+    if (old self).is_playing() and @turns_taken() == (old self).turns_taken() {
+      @turn_began == old @turn_began
+    }
+  }
   // The game never waits for a judge who has left.
   claim every pub method { (old self).is_bench_vacant() or not @is_bench_vacant() }
 
@@ -115,6 +121,7 @@ pub fn Court.join(edit self, visitor: VisitorId, name: Name) -> List<Letter> {
 // In a game, the clerk takes the rest of this judge's turns.
 pub fn Court.leave(edit self, visitor: VisitorId, now: MonotonicTime) -> List<Letter> {
   claim not @has_visitor(visitor)
+  claim if @turns_taken() != (old self).turns_taken() { @turn_began == now }
   claim every member in old @members { @members.has(member) == (member.visitor != visitor) }
 
   member = @members.remove(@position_of(visitor))
@@ -212,7 +219,16 @@ pub fn Court.act(
     @ruled_only_for_leavers(after: before.turns_taken() + if may_take_turn { 1 } else { 0 })
   }
 
-  claim if @turns_taken() != before.turns_taken() { @turn_began == now }
+  // Each turn has its full time to think, and after that the clerk does come.
+  claim if succeeds and (action is :start or @turns_taken() != before.turns_taken()) {
+    @turn_began == now
+  }
+
+  claim if action is :call_clerk {
+    succeeds == (before.is_playing() and now - before.turn_began >= 2m)
+  }
+
+  claim if action is :call_clerk and succeeds { @turns_taken() > before.turns_taken() }
 
   name = @members[@position_of(visitor)].name
   match action {

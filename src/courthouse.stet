@@ -70,6 +70,8 @@ pub fn Courthouse.join(edit self, edit tx: Tx, id: VisitorId, name: Name, judge:
 
 // A wrong key ends the connection.
 pub fn Courthouse.resume(edit self, edit tx: Tx, id: VisitorId, name: Name, key: Str) {
+  claim before Court.resume(_, visitor, given) { visitor == id and given == key }
+
   @check_not_seated(id)
   resumption = @courts.get_to_edit(name)?.resume(id, key)
     else return @dismiss(edit tx, id, "Refused: No seat is being kept for that key.")
@@ -105,6 +107,8 @@ fn Courthouse.court_of(self, id: VisitorId) -> Name {
 }
 
 pub fn Courthouse.act(edit self, edit tx: Tx, id: VisitorId, action: Action) {
+  claim before Court.act(_, visitor, asked, _) { visitor == id and asked == action }
+
   name = @court_of(id)
   @deliver(edit tx, @courts.at_to_edit(name).act(id, action, Clock.monotonic()))
 }
@@ -146,6 +150,19 @@ pub fn Courthouse.take_outbox(edit self, id: VisitorId) -> Outbox {
 }
 
 pub fn Courthouse.tell(edit self, edit tx: Tx, id: VisitorId, text: Str) {
+  // Only this visitor is told, and they are unless they've been dismissed or are 64 KB behind.
+  claim every other: VisitorId {
+    if other != id { @visitors.get(other) == (old @visitors).get(other) }
+  }
+
+  claim if (old @visitors).get(id) is some(was)
+      and not was.outbox.is_last
+      and was.outbox.text.size + text.size <= 64 << 10 {
+    @visitors.get(id) is some(now)
+      and not now.outbox.is_last
+      and now.outbox.text == was.outbox.text + text + "\n"
+  }
+
   edit outbox = @visitors.at_to_edit(id).outbox
   if outbox.is_last { return }
   outbox.is_last = outbox.text.size + text.size > max_outbox_size
@@ -160,5 +177,9 @@ pub fn Courthouse.dismiss(edit self, edit tx: Tx, id: VisitorId, text: Str) {
 }
 
 fn Courthouse.deliver(edit self, edit tx: Tx, letters: [Letter]) {
+  // A letter only goes to its addressee, and none is left out.
+  claim before Courthouse.tell(_, _, id, text) { letters.has(Letter { to: id, text }) }
+  claim Courthouse.tell.calls.size == letters.size
+
   for letter in letters { @tell(edit tx, letter.to, letter.text) }
 }

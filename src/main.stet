@@ -6,12 +6,17 @@ import cli
 import net
 import tasks
 import server/listener
+import ./court { Court }
 import ./courthouse { Shared }
+import ./session { Session }
 import ./talk
 
 data Options is cli.Cli {
   listen: net.Address,  // where players connect
 }
+
+// Games are only dealt where the seeds are proved to be fresh.
+claim never uses Session.deal except [Court.start]
 
 // The exit code is 2 for a bad option, and 1 for any other failure.
 fn main() {
