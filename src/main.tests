@@ -331,6 +331,126 @@ test "a deserted game is kept for an hour, and for as long as anyone is back" {
   })
 }
 
+test "after a game, a seat is kept until someone joins or starts another" {
+  with_server(() => {
+    ticket = join_for_ticket("Ann")
+    _ = start_game(["Bo", "Cy", "Di"])
+    close("Ann")
+    for judge in ["Cy", "Di"] { _ = send(judge, "leave") }
+    var heard = ""
+    while not heard.contains("The court rises") {
+      wait(2m)
+      heard = send("Bo", "clerk")
+    }
+
+    // Commands that are refused give up nobody's seat.
+    expect send("Bo", "start") == "Refused: A game takes at least 3 judges.\n"
+    expect send("Cy", "join garden Bo").ends_with("already has a judge of that name.\n")
+    if each(true, false) {
+      expect send("Ann", ticket).contains("Judge Ann is back.\n\n=== The court rises")
+    } else {
+      expect join("Cy").contains("On the bench: Bo, Cy.\n")
+      expect send_last("Ann", ticket).ends_with("No seat is being kept for that key.\n")
+    }
+  })
+}
+
+test "talking and resuming buy a judge no time, and the next turn has its own two minutes" {
+  with_server(() => {
+    tickets = Map.of(["Ann", "Bo", "Cy"], judge => ("{judge}", join_for_ticket(judge)))
+    order =
+      between(send("Ann", "start"), "in this order: ", ".").split_text(", ").map(name => "{name}")
+    wait(119s)
+    _ = send("new", "{tickets[order[0]]}\nsay one moment")
+    expect send(order[1], "clerk").ends_with("may think for another 1 second.\n")
+    wait(1s)
+    expect send(order[1], "clerk").contains("The clerk, sitting in for Judge {order[0]},")
+    expect send(order[1], "clerk").ends_with("may think for another 120 seconds.\n")
+  })
+}
+
+// ## Secrets
+
+// All that each connection has been sent.
+type Transcripts { heard: Map<Text, Text> = Map() }
+
+fn Transcripts.send(edit self, connection: Str, line: Str) {
+  @heard.get_or_insert(connection, "").add(send(connection, line))
+}
+
+// The connections look at every page, and try to rule, until the game is over.
+fn Transcripts.play_out(edit self, connections: [Str]) {
+  while not @heard[connections[0]].contains("The court rises") {
+    for connection in connections {
+      @send(connection, "clients\ndocket\nbench\nrule a plaintiff\nrule a defendant")
+      wait(1s)
+    }
+  }
+
+  for connection in connections { @send(connection, "record") }
+}
+
+// Expects each connection to have been told just the clients that the scores reveal for its judge.
+fn Transcripts.expect_own_clients(self, judges: [(Str, Str)]) {
+  for (connection, judge) in judges {
+    score = between(@heard["Cy"].cut_text("are revealed ===").1 else "", "Judge {judge}: ", "\n")
+    own = "{between(score, " from ", " (")} and {between(score, ") and ", " (")}"
+    told = @heard[connection].split_text("secret clients are ").list()[1..]
+    expect told.size > 0 and told.all(rest => rest.starts_with("{own}.\n"))
+  }
+}
+
+test "through leaving, resuming and a second game, nobody hears another's clients or key" {
+  with_server(() => {
+    var first = Transcripts {}, second = Transcripts {}
+    first.send("Eve", "join attic Ann")
+    for judge in ["Ann", "Bo", "Cy", "Di"] { first.send(judge, "join garden {judge}") }
+    var tickets =
+      Map.of(first.heard.keys(), name => (name, between(first.heard[name], "and type `", "`")))
+    first.send("Cy", "start")
+
+    // Di leaves, Ann is cut off and comes back, and Bo moves to a new connection.
+    first.send("Di", "leave\njoin garden Di\nclients")
+    first.send("Ann", "clients")
+    close("Ann")
+    first.send("Ann again", tickets["Ann"])
+    first.send("Bo again", tickets["Bo"])
+    first.heard["Bo"].add(receive("Bo"))
+    expect send_last("late Di", tickets["Di"]).ends_with("No seat is being kept for that key.\n")
+    first.play_out(["Cy", "Ann again", "Bo again"])
+    first.expect_own_clients([
+      ("Ann", "Ann"),
+      ("Ann again", "Ann"),
+      ("Bo", "Bo"),
+      ("Bo again", "Bo"),
+      ("Cy", "Cy"),
+      ("Di", "Di"),
+    ])
+
+    // Someone else takes Di's name.
+    second.send("Flo", "join garden Di\nstart")
+    second.send("Cy", "bench")
+    second.play_out(["Cy", "Ann again", "Bo again", "Flo"])
+    second.expect_own_clients([
+      ("Ann again", "Ann"),
+      ("Bo again", "Bo"),
+      ("Cy", "Cy"),
+      ("Flo", "Di"),
+    ])
+    expect receive("Di") == "" and receive("Eve") == ""
+
+    tickets["Flo"] = between(second.heard["Flo"], "and type `", "`")
+    for owner, ticket in tickets {
+      key = ticket.last_bytes(32)
+      for transcripts in [first, second] {
+        expect transcripts.heard.all(
+          (connection, text) => connection == owner or not text.contains(key)
+        )
+      }
+    }
+  })
+}
+
 // ## Connections
 
 test "a typing slip keeps the connection open, and quit closes it" {
@@ -365,8 +485,19 @@ test "a flood is slowed down, and only costs a connection that has stopped readi
   })
 }
 
+test "an hour of silence ends the connection" {
+  with_server(() => {
+    _ = join("Ann")
+    wait(59m, jumps: 10)
+    expect receive("Ann") == ""
+    wait(2m, jumps: 10)
+    expect receive("Ann") == "You dozed off, and the usher has shown you out.\n"
+  })
+}
+
 test "a line that's too long ends the connection" {
   with_server(() => {
+    expect send("Ann", "x".repeat(512)).ends_with("Type `help` for the commands.\n")
     expect send_last("Ann", "x".repeat(513)).ends_with("That line was over 512 bytes. Good day.\n")
   })
 }
