@@ -12,3 +12,10 @@ test "every villager sues and is sued equally often, and every case has two side
   expect cases.all(case => case.plaintiff != case.defendant)
   expect Set.of(cases.map(case => case.charge)).size == cases.size
 }
+
+// Before the last shuffle, each case's defendant is the next one's plaintiff.
+test "one case doesn't give away who is in the next" {
+  var rng = random.new(1)
+  deals = List.filled_by(600, _ => deal(edit rng, Villager.all[..6], 3))
+  expect deals.count(cases => cases[0].defendant == cases[1].plaintiff) < 200
+}

@@ -459,6 +459,7 @@ test "a typing slip keeps the connection open, and quit closes it" {
     expect send("Ann", "jion").starts_with("Refused: The court doesn't follow.")
     expect send("Ann", " ") == ""
     expect send("Ann", "help").contains("join COURT NAME")
+    expect send("Ann", "rules").starts_with("You are a judge,")
     expect send_last("Ann", "quit\nhelp") == "Good day.\n"
   })
 }

@@ -52,3 +52,11 @@ test "a ruling names a case on the docket and one of its parties" {
       + "  Entered:    #1 {case.plaintiff.title} v. {case.defendant.title}: "
   )
 }
+
+test "a judge who rules out of turn is told whose turn it is" {
+  var session = Session.deal(names, 1, 1)
+  order = session.game.judges.map(judge => copy judge.name)
+  _ = session.rule(order[0], finding_for(:side(:plaintiff), 0))
+  refusal = session.rule(order[each(0, 2)], finding_for(:side(:plaintiff), 0)) catch e { e.reason }
+  expect refusal == "It's Judge {order[1]}'s turn."
+}

@@ -46,6 +46,45 @@ test "a refusal names the precedent and its price" {
     """
 }
 
+test "a refusal only offers overturning to a judge who can pay" {
+  var game = Game(["Ann", "Bo", "Cy"], List.filled(4, suit(:agnes, :clover, [:night, :custom])))
+  for seat in 0..2 {
+    _ = game.decide(seat, Decision { slot: 0, winner: :plaintiff })
+  }
+
+  expect precedents_against(game, [1, 2])
+    .ends_with("costs 2 reputation, and you have 2. To pay, type `overturn` in place of `rule`.")
+
+  _ = game.decide(2, Decision { slot: 0, winner: :plaintiff })
+  expect precedents_against(game, [1, 2, 3]).ends_with("costs 3 reputation, and you have 2.")
+}
+
+test "a verdict names every precedent that it follows" {
+  var game = after_one_ruling()
+  _ = game.decide(1, Decision { slot: 0, winner: :plaintiff })
+  outcome = game.decide(2, Decision { slot: 1, winner: :plaintiff })
+  expect verdict(game, "Judge Cy", outcome) == """
+
+    Judge Cy finds for Barnaby, following #1 and #2.
+      Entered:    #3 Barnaby v. Fergus: dead of night + ruined marrow outweighs ancient custom
+    """
+}
+
+test "the record says whose turn it was, and the standings only count rulings that stand" {
+  var game = after_one_ruling()
+  _ = game.decide(1, Decision { slot: 0, winner: :defendant, may_overturn: true })
+  expect full_record(game) == """
+    #1 Agnes v. Clover: dead of night outweighs ancient custom
+         won by Agnes on Judge Ann's turn; OVERTURNED by #2
+    #2 Edith v. Dunstan: ancient custom outweighs dead of night + ruined marrow
+         won by Dunstan on Judge Bo's turn; stands
+    """
+  expect standings(game) == """
+    Reputation: Ann 2, Bo 1, Cy 2.
+    Standing wins: Agnes 0, Barnaby 0, Clover 0, Dunstan 1, Edith 0, Fergus 0.
+    """
+}
+
 test "a reversal says what fell and what came back" {
   var game = after_one_ruling()
   _ = game.decide(1, Decision { slot: 0, winner: :defendant, may_overturn: true })
