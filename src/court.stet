@@ -69,9 +69,17 @@ pub fn Court.is_empty(self) -> Bool { @members.is_empty() }
 
 pub fn Court.is_deserted(self) -> Bool { @members.all(member => member.visitor is none) }
 
-fn Court.is_playing(self) -> Bool { @session is some(latest) and not latest.game.is_over() }
+fn Court.is_playing(self) -> Bool {
+  claim result == (@session is some(latest) and not latest.game.docket().is_empty())
 
-fn Court.names(self) -> List<Text> { @members.map(member => "{member.name}") }
+  @session is some(latest) and not latest.game.is_over()
+}
+
+fn Court.names(self) -> List<Text> {
+  claim result.size == @members.size and every at, member in @members { result[at] == member.name }
+
+  @members.map(member => "{member.name}")
+}
 
 spec fn connected(members: [Member]) -> [Member] {
   members.filter(member => member.visitor is not none)

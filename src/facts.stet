@@ -8,6 +8,8 @@ pub table Side.opponent(self) -> Side {
   :defendant => :plaintiff
 }
 
+claim every side: Side { side.opponent() != side }
+
 pub table Fact | favors: Side | label: Str {
   night        | :plaintiff   | "dead of night"
   warned       | :plaintiff   | "fair warning"

@@ -50,13 +50,21 @@ pub fn Game.new(names: [Text], take cases: List<Case>) -> Game {
   Game { judges: names.map(name => Judge { name }), pending: cases }
 }
 
-pub fn Game.is_over(self) -> Bool { @pending.is_empty() }
+pub fn Game.is_over(self) -> Bool {
+  claim result == (@hearings.size == @case_count()) and result == @docket().is_empty()
+
+  @pending.is_empty()
+}
 
 pub fn Game.case_count(self) -> Int { @hearings.size + @pending.size }
 
 pub fn Game.turn(self) -> Seat { @hearings.size % @judges.size }
 
-pub fn Game.sitting_judge(self) -> read Judge { @judges[@turn()] }
+pub fn Game.sitting_judge(self) -> read Judge {
+  claim result == @judges[@hearings.size % @judges.size]
+
+  @judges[@turn()]
+}
 
 // Whether it's the turn of a judge who isn't one of these.
 pub fn Game.waits_for_absentee(self, present: [Text]) -> Bool {

@@ -7,6 +7,8 @@
 // There's a proof for each `pub` method that returns letters, so add one along with a new method.
 part of court
 
+// ## What may differ
+
 // The courts are the same, except for any keys and clients.
 spec fn are_alike(a: Court, b: Court) -> Bool {
   a.name == b.name
@@ -41,6 +43,8 @@ spec fn have_same_secrets_for(listener: VisitorId, a: Court, b: Court) -> Bool {
   }
 }
 
+// ## Lemmas
+
 // Keys make no difference to who is found, named or kept.
 proof fn keys_are_ignored(a: Court, b: Court) {
   require are_same_members(a.members, b.members)
@@ -50,7 +54,7 @@ proof fn keys_are_ignored(a: Court, b: Court) {
   claim every visitor: VisitorId { a.name_of(visitor) == b.name_of(visitor) }
 }
 
-proof fn same_pages(listener: VisitorId, a: Court, b: Court) {
+proof fn same_clients(listener: VisitorId, a: Court, b: Court) {
   require are_alike(a, b) and have_same_secrets_for(listener, a, b)
 
   claim if a.name_of(listener) is some(name)
@@ -82,7 +86,7 @@ proof fn same_positions(listener: VisitorId, a: Court, b: Court) {
 
   if are_alike(a, b) and have_same_secrets_for(listener, a, b) {
     keys_are_ignored(a, b)
-    same_pages(listener, a, b)
+    same_clients(listener, a, b)
   }
 }
 
@@ -96,7 +100,7 @@ proof fn same_briefings(listener: VisitorId, a: Court, b: Court) {
 
   if are_alike(a, b) and have_same_secrets_for(listener, a, b) {
     keys_are_ignored(a, b)
-    same_pages(listener, a, b)
+    same_clients(listener, a, b)
   }
 }
 
@@ -107,6 +111,8 @@ proof fn same_members_stay(a: [Member], b: [Member]) {
 
   if a.size > 0 { same_members_stay(a[..a.size - 1], b[..b.size - 1]) }
 }
+
+// ## The proofs
 
 type Reply = sent(List<Letter>) | refused(Refused)
 
@@ -276,6 +282,18 @@ fn ruling_keeps_secrets(
   spec other = from_b.mail_for(listener)
   prove one.size == other.size and one.size <= 2
   prove if one.size > 0 { one[0] == other[0] }
+  prove if one.size > 1 {
+    a.name_of(listener) is some(name)
+      and a.session is some(latest)
+      and one[1].text == latest.position(name)
+  }
+
+  prove if other.size > 1 {
+    b.name_of(listener) is some(name)
+      and b.session is some(latest)
+      and other[1].text == latest.position(name)
+  }
+
   prove if one.size > 1 and have_same_secrets_for(listener, a, b) { one[1] == other[1] }
   proof_only(gave_nothing_away(listener, a, from_a, b, from_b))
 }

@@ -152,6 +152,7 @@ pub fn Session.rule(edit self, name: Str, finding: Finding) -> Text fails Refuse
       and result == verdict_by(name, @game, outcome)
   }
 
+  // It depends on the public game alone, which secrecy.stet needs to know.
   claim if succeeds {
     identical((@game, result), after_judge_rules(before, name, finding))
   }
