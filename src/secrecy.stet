@@ -390,13 +390,11 @@ fn starting_keeps_secrets(
   proved require are_alike(a, b)
   claim result
 
-  proof keys_are_ignored(a, b)
   from_a = reply_to_act(edit a, visitor, :start, now)
   from_b = reply_to_act(edit b, visitor, :start, now)
   spec drew_other_games = from_a is :sent(_) and from_b is :sent(_) and not have_same_game(a, b)
   proof same_members_stay((old a).members, (old b).members)
   prove (from_a is :sent(_)) == (from_b is :sent(_))
-  prove are_same_members(a.members, b.members)
   proof same_briefings(listener, a, b)
   proof same_positions(listener, a, b)
   proof_only(drew_other_games or gave_nothing_away(listener, a, from_a, b, from_b))
