@@ -187,6 +187,7 @@ fn verdict_by(name: Str, game: Game, outcome: Outcome) -> Text {
 // Returns the verdict.
 pub fn Session.rule_by_clerk(edit self) -> Text {
   claim Clients.of never called and Clients.final_scores never called
+  claim Game.decide never called
   claim @game.hearings.size == old @game.hearings.size + 1
 
   clerk_rules(edit @game)
@@ -195,6 +196,7 @@ pub fn Session.rule_by_clerk(edit self) -> Text {
 // Has the clerk take turns until it's the turn of a judge who is present. Returns the verdicts.
 pub fn Session.rule_for_absent(edit self, present: [Text]) -> List<Text> {
   claim Clients.of never called and Clients.final_scores never called
+  claim Game.decide never called
   claim @game.had_only_absentees(old @game.hearings.size, present)
   claim not @game.waits_for_absentee(present)
   claim identical((@game, result), after_clerk_rules_for_absent(old @game, present))
