@@ -14,6 +14,8 @@
 5. When a ruling falls, those that it had displaced stand again, unless a standing ruling contradicts them.
 6. Nobody else rules on my turn, and nobody is told my clients before the game ends.
 7. My score is the number of standing rulings that my clients won.
+8. Nobody else is told my key, and nobody takes my seat in a game without it.
+9. My clients are drawn afresh for each game, apart from the order of turns and the cases.
 
 ## Other rules that a player would notice
 - There are twice as many villagers as judges, so each is the client of exactly one. Each sues three times and is sued three times, and both parties to a case may be one judge's clients.
@@ -24,6 +26,7 @@
 - Judges who are level on points and reputation share the win. A judge who has left is still scored.
 - The clerk hears case A and follows precedent. In an open case the side with more facts wins, and a tie goes to the defendant. The absent judge earns no reputation.
 - Nobody can join during a game. A finished game's record can be read until the next one starts.
+- Someone who joins after a game, under the name of a judge who has left, is shown that judge's clients until the next game. The scores have already revealed them.
 - Names are 1 to 16 letters or digits. Capitals don't matter in commands, or in telling names apart.
 - Hanging up between games gives up your seat. In a game it's kept, and after the game until someone joins or starts another.
 - Resuming closes the connection that had the seat. A wrong key closes your own.

@@ -41,19 +41,40 @@ You start with 2 reputation, and earn 1 each time you follow precedent. Overturn
 | `rules`, `help`, `quit` | Explain the game, list the commands, or hang up |
 
 ## What's proved
+Each proof is about a call that returns. A call that panics is dropped, and changes nothing.
+
+**Precedent**
 - No two standing rulings demand opposite results for any case, even one that's never dealt.
-- On a judge's turn, a ruling is refused exactly when it contradicts a standing precedent that they didn't ask to overturn, or can't pay for. The refusal holds just those precedents' numbers, and leaves the game as it was. A ruling from any other seat is refused.
+- On a judge's turn, a ruling for a party to a case on the docket is refused exactly when it contradicts a standing precedent that they didn't ask to overturn, or can't pay for. The refusal's text cites each of those precedents by number, and the game is left as it was.
+- A ruling that's accepted is entered for the case and the party that the judge asked for, and only that case leaves the docket.
 - No ruling is removed or renumbered during a game, or has its case or its winner changed.
 - Overturning fells exactly the rulings in the way. It revives exactly those that they had displaced and that nothing standing contradicts.
 - A ruling only falls when the sitting judge asks and pays. It costs them 1 each, it costs nobody else, and no reputation goes below 0.
-- The clerk can always rule, overturns nothing and changes no reputation.
-- Until the game ends, the briefing, docket, record, standings and client reminder that are written for a judge don't depend on the other judges' clients, and no verdict looks at anyone's.
-- A judge's final score is the number of standing rulings that their clients won.
+- A judge's verdict is written from a true list of the rulings that were followed, overturned and revived. Its text cites each that was overturned or revived.
+
+**Turns and scores**
+- Turns go round the bench in one order, which has each judge once.
+- Nobody else takes a judge's turn, except for the clerk: when called after two minutes, or when the judge has left. Nothing but a new turn restarts those minutes, and a game never waits for a judge who has left.
+- The clerk can always rule, overturns nothing and changes no reputation. It hears case A, and follows precedent, or else finds for the side with more facts, or else for the defendant.
+- A judge's final score is the number of standing rulings that their clients won. The winners are exactly those with the most points, and among them the most reputation. There's always at least one.
+
+**Secrets**
+- Nothing that a court sends to a connection depends on the key of any seat but its own, or until the game ends, on the clients of any other. That covers joining, leaving, being cut off, resuming, every command in a court and any number of games. A court's refusals depend on no secret, apart from whether the key that was given is right. src/secrecy.stet has this proof.
+- During a game nobody joins, no client changes hands, and a seat is only taken over with its key. The right key always works for as long as the seat is kept.
+- Each key is 16 random bytes. Each game draws two random seeds, one for the order of turns and the cases, and one for the clients, and neither affects the other's part.
+
+## Where the proofs stop
+They begin with a parsed command and end with a court's letters, each addressed to a connection. Beyond that, it's proved that delivering a letter adds it to its addressee's outbox, if there's room, and to no other. Nothing is proved about how long a reply takes, or how hard the shuffles are to guess.
+
+That a connection is in its court once, and that a judge who rules has a seat in the game, are checked at run time.
 
 ## What's only tested
-The proofs stop at the game's own values. These are tested: reading commands, the wording of replies, matching a connection to its seat, sending each text to the right judge, the order of turns, the deal, the choice of a winner from the scores, the clerk's timer, resuming and the server's limits.
+- Reading commands, and the rest of the wording: the docket's citations, the record, the standings, the clerk's verdicts and the announcement of the scores. That a text cites no other rulings than the right ones is only tested too.
+- Matching a connection to its court, announcing each verdict, handing a court's letters on for delivery, and writing an outbox to its own socket.
+- The deal: that each villager is one judge's client and has the same number of cases, and that orders of turns and pairs of clients come up about equally often.
+- How long a seat or a deserted court is kept after a game or a hang-up, and the server's limits.
 
-The tests in src/main.tests run the server on a simulated network, including players who act at once. test/run.py plays 60 games at once on the built server, and checks the citations, refusals, reversals, records and scores against a referee of its own.
+The tests in src/main.tests run the server on a simulated network, including players who act at once. One follows the clients and keys through leaving, resuming and a second game. test/run.py plays 60 games at once on the built server, and checks the citations, refusals, reversals, records and scores against a referee of its own, and that the games were dealt differently.
 
 ## The code
 | In src/ | Has |
@@ -62,4 +83,5 @@ The tests in src/main.tests run the server on a simulated network, including pla
 | cases, game, clients | The deal, turns and reputation, and the secret clients and scores |
 | session, wording, guide | What a judge is shown |
 | court, courthouse, mail | Seats in one court, all the courts, and each connection's outbox |
+| secrecy | The proof that a court keeps clients and keys secret |
 | protocol, talk, main | Parsing commands, one connection, and starting the server |
