@@ -58,6 +58,21 @@ test "a ruling isn't revived while another contradicts it, or when that one fall
   expect record.standing() == [4, 5]
 }
 
+test "a ruling that was overturned twice is revived when the first to overturn it falls" {
+  var record = Record()
+  plain = with_facts([:night, :custom])
+  warned = with_facts([:night, :warned, :custom])
+  damaged = with_facts([:night, :damage, :custom])
+  record.rule(plain, :plaintiff)
+  expect record.overturn(warned, :defendant) == Reversal { overturned: [1] }
+  expect record.overturn(plain, :plaintiff) == Reversal { overturned: [2], revived: [1] }
+  expect record.overturn(damaged, :defendant) == Reversal { overturned: [1, 3], revived: [2] }
+
+  // When #4 falls, #2 is still in the way. It had overturned #1, but never #3.
+  expect record.overturn(damaged, :plaintiff) == Reversal { overturned: [4] }
+  expect record.overturn(warned, :plaintiff) == Reversal { overturned: [2], revived: [1] }
+}
+
 test "whatever is overturned, none of the 64 possible cases is bound both ways" (
   steps: List<(Facts, Side)>,
 ) {
