@@ -84,3 +84,32 @@ test "whatever is overturned, none of the 64 possible cases is bound both ways" 
     expect Side.all.any(side => record.precedents_for(side, facts).is_empty())
   }
 }
+
+// ## Revival, by the rule that players are told
+
+// Few enough facts that the same rulings are fought over again and again.
+table Quarrel | facts: List<Fact> {
+  plain       | [:night, :custom]
+  warned      | [:night, :warned, :custom]
+  damaged     | [:night, :damage, :custom]
+  provoked    | [:night, :custom, :provoked]
+}
+
+// This keeps its own list of what each ruling overturned, from what was announced at the time.
+test "when a ruling falls, all that it ever overturned stand again, unless they're contradicted" (
+  steps: List<(Quarrel, Side)>,
+) {
+  var record = Record(), victims = List<List<Number>>()
+  for (quarrel, winner) in steps {
+    stood = record.standing()
+    reversal = record.overturn(with_facts(quarrel.facts), winner)
+    displaced = Set.of(reversal.overturned.flat_map(number => victims[number - 1]))
+    expect reversal.revived == displaced.keys().sorted().filter(number => {
+      ruling = record.ruling(number)
+      not stood.has(number)
+        and record.precedents_for(ruling.winner.opponent(), ruling.facts).is_empty()
+    })
+
+    victims.push(reversal.overturned)
+  }
+}

@@ -45,6 +45,7 @@ class Ruling:
     side: int
     winner: str
     overturned_by: int = 0
+    displaced: tuple = ()
 
 
 class Referee:
@@ -63,12 +64,14 @@ class Referee:
     def enter(self, new):
         """Returns the numbers of the rulings that are revived."""
         fallen = self.against(new.facts, new.side)
+        new.displaced = tuple(fallen)
         self.rulings[len(self.rulings) + 1] = new
         for number in fallen:
             self.rulings[number].overturned_by = len(self.rulings)
         revived = []
-        for number, ruling in self.rulings.items():
-            if ruling.overturned_by in fallen and not self.against(ruling.facts, ruling.side):
+        for number in sorted({each for one in fallen for each in self.rulings[one].displaced}):
+            ruling = self.rulings[number]
+            if ruling.overturned_by and not self.against(ruling.facts, ruling.side):
                 ruling.overturned_by = 0
                 revived.append(number)
         return revived
