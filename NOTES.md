@@ -1,7 +1,7 @@
 # Notes
 
 ## Open questions about the spec
-- **What does "may revive" leave open?** Here, when a ruling is overturned, each ruling that it had overturned stands again, unless another standing ruling contradicts it. One that is blocked in that way stays overturned, and doesn't come back when the blocker falls, because the blocker never displaced it.
+- **What does "may revive" leave open?** Here, when a ruling is overturned, each ruling that it had overturned stands again, unless another standing ruling contradicts it. That includes one that was revived and overturned again in between. One that is blocked stays overturned, and only comes back when the blocker falls if the blocker had once overturned it too.
 - **Does a ruling about geese bind a case about pies?** Here it does. The spec says "any case at least as strong", so only the facts count.
 - **What does a client score?** Here, a point for each ruling in their favor that still stands at the end.
 - **Should a game outlast the server?** The spec doesn't ask for that, so nothing is saved.
@@ -23,6 +23,7 @@
 - Each side of a case has one to three facts.
 - `overturn` with nothing in the way is a plain ruling, and is free. It can't be used apart from a case.
 - A ruling that follows precedent is a precedent too, so a well-followed rule costs more to overturn.
+- For a ruling that doesn't stand, `record` names every ruling that has ever overturned it.
 - Judges who are level on points and reputation share the win. A judge who has left is still scored.
 - The clerk hears case A and follows precedent. In an open case the side with more facts wins, and a tie goes to the defendant. The absent judge earns no reputation.
 - Nobody can join during a game. A finished game's record can be read until the next one starts.

@@ -33,7 +33,7 @@ pub fn points(game: Game, villagers: [Villager]) -> Int {
 
   var total = 0
   for at, ruling in game.record.rulings {
-    if ruling.stands() and villagers.has(game.hearings[at].case.party(ruling.winner)) { total += 1 }
+    if ruling.stands and villagers.has(game.hearings[at].case.party(ruling.winner)) { total += 1 }
   }
 
   total
@@ -42,7 +42,7 @@ pub fn points(game: Game, villagers: [Villager]) -> Int {
 spec fn is_standing_win(game: Game, at: Int, villagers: [Villager]) -> Bool {
   ruling = game.record.rulings.get(at) else return false
   hearing = game.hearings.get(at) else return false
-  ruling.overturned_by is none
+  ruling.stands
     and ((ruling.winner is :plaintiff and villagers.has(hearing.case.plaintiff))
       or (ruling.winner is :defendant and villagers.has(hearing.case.defendant)))
 }

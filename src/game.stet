@@ -2,7 +2,7 @@
 // It knows nothing of clients, so nothing that's worked out from a Game can give them away.
 import ./cases { Case }
 import ./facts { Facts, Side }
-import ./record { Number, Record, Reversal, demands, is_in_order, keeps_rulings }
+import ./record { Number, Record, Reversal, demands, is_in_order, keeps_rulings, was_displaced }
 
 pub const docket_size = 3
 pub const starting_reputation = 2
@@ -126,7 +126,7 @@ pub spec fn is_true_of(outcome: Outcome, before: Record, after: Record) -> Bool 
 }
 
 spec fn stands_in(record: Record, number: Number) -> Bool {
-  record.rulings.get(number - 1) is some(ruling) and ruling.overturned_by is none
+  record.rulings.get(number - 1) is some(ruling) and ruling.stands
 }
 
 // Takes a judge's turn. Overturning costs 1 reputation for each precedent, and following earns 1.
@@ -177,29 +177,25 @@ pub fn Game.decide(edit self, seat: Seat, decision: Decision) -> Outcome fails O
     spec facts = before.docket()[decision.slot].facts
 
     stands_in(@record, @hearings.size) and every at, ruling in before.record.rulings {
-      spec now = @record.rulings[at].overturned_by
+      spec now = @record.rulings[at]
 
-      match ruling.overturned_by {
-        none => if demands(ruling, facts, decision.winner.opponent()) {
-          now is some(number) and number == @hearings.size
-        } else {
-          now is none
-        }
-        some(displacer) => if result.reversal.overturned.has(displacer)
-            and not any other in @record.rulings {
-              demands(other, ruling.facts, ruling.winner.opponent())
-            } {
-          now is none
-        } else {
-          now == displacer
-        }
+      if demands(ruling, facts, decision.winner.opponent()) {
+        not now.stands and now.overturned_by == ruling.overturned_by + [@hearings.size]
+      } else {
+        now.overturned_by == ruling.overturned_by
+          and now.stands
+            == (ruling.stands
+              or (was_displaced(ruling, result.reversal.overturned)
+                and not any other in @record.rulings {
+                  demands(other, ruling.facts, ruling.winner.opponent())
+                }))
       }
     }
   }
 
   // No ruling falls for free, and nobody else pays.
   claim every at, ruling in before.record.rulings {
-    if ruling.stands() and not @record.rulings[at].stands() {
+    if ruling.stands and not @record.rulings[at].stands {
       decision.may_overturn and @judges[seat].reputation < before.judges[seat].reputation
     }
   }

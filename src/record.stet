@@ -4,13 +4,17 @@ import ./facts { Facts, Side, is_at_least_as_strong, is_no_weaker }
 // Rulings are numbered from 1, in the order that they were made.
 pub type Number = Int where it >= 1
 
-pub data Ruling { facts: Facts, winner: Side, overturned_by: Number? = none }
-
-pub fn Ruling.stands(self) -> Bool { @overturned_by is none }
+// `overturned_by` has every ruling that has ever overturned this one, even if it was revived since.
+pub data Ruling {
+  facts: Facts,
+  winner: Side,
+  stands: Bool = true,
+  overturned_by: List<Number> = [],
+}
 
 // For claims: the ruling requires this side to win a case with these facts.
 pub spec fn demands(ruling: Ruling, facts: Facts, side: Side) -> Bool {
-  ruling.overturned_by is none and ruling.winner == side and is_no_weaker(facts, ruling.facts, side)
+  ruling.stands and ruling.winner == side and is_no_weaker(facts, ruling.facts, side)
 }
 
 // For claims: every ruling is still under its number, with its facts and its winner.
@@ -36,9 +40,10 @@ pub type Record { pub readonly rulings: List<Ruling> = [] }
   }
   // What overturned a ruling is in the record too, and went to the other side.
   claim every ruling in @rulings {
-    if ruling.overturned_by is some(number) {
-      number <= @rulings.size and @rulings[number - 1].winner != ruling.winner
-    }
+    (ruling.stands or not ruling.overturned_by.is_empty())
+      and every number in ruling.overturned_by {
+        number <= @rulings.size and @rulings[number - 1].winner != ruling.winner
+      }
   }
   // **Permanence.** Nothing removes, renumbers or rewrites a ruling.
   claim every method { keeps_rulings(old @rulings, @rulings) }
@@ -68,7 +73,7 @@ pub fn Record.precedents_for(self, side: Side, facts: Facts) -> List<Number> {
   claim is_in_order(result)
 
   @numbers_where(ruling => {
-    ruling.stands() and ruling.winner == side and is_at_least_as_strong(facts, ruling.facts, side)
+    ruling.stands and ruling.winner == side and is_at_least_as_strong(facts, ruling.facts, side)
   })
 }
 
@@ -89,8 +94,13 @@ pub fn Record.rule(edit self, facts: Facts, winner: Side) fails Contradiction {
   @rulings.push(Ruling { facts, winner })
 }
 
+// For claims: one of these rulings has overturned this one, whether or not it was the last to.
+pub spec fn was_displaced(ruling: Ruling, displacers: [Number]) -> Bool {
+  any number in ruling.overturned_by { displacers.has(number) }
+}
+
 spec fn is_freed(rulings: [Ruling], ruling: Ruling, fallen: [Number]) -> Bool {
-  ruling.overturned_by is some(displacer) and fallen.has(displacer) and every at, other in rulings {
+  not ruling.stands and was_displaced(ruling, fallen) and every at, other in rulings {
     if demands(other, ruling.facts, ruling.winner.opponent()) { fallen.has(at + 1) }
   }
 }
@@ -111,8 +121,8 @@ fn Record.revived_without(self, fallen: [Number]) -> List<Number> {
 fn Record.would_revive(self, ruling: Ruling, fallen: [Number]) -> Bool {
   claim result == is_freed(@rulings, ruling, fallen)
 
-  ruling.overturned_by is some(displacer)
-    and fallen.has(displacer)
+  not ruling.stands
+    and ruling.overturned_by.any(number => fallen.has(number))
     and @precedents_for(ruling.winner.opponent(), ruling.facts).all(number => fallen.has(number))
 }
 
@@ -127,31 +137,34 @@ pub fn Record.overturn(edit self, facts: Facts, winner: Side) -> Reversal {
   // **Overturning.** A standing ruling falls exactly when it's in the way.
   claim result.overturned == old @precedents_for(winner.opponent(), facts)
   claim every at, ruling in before {
-    if ruling.stands() {
-      @rulings[at].stands() != demands(ruling, facts, winner.opponent())
+    if ruling.stands {
+      @rulings[at].stands != demands(ruling, facts, winner.opponent())
     }
   }
 
-  // **Revival.** An overturned ruling stands again exactly when what displaced it has just fallen,
-  // and nothing that now stands contradicts it.
+  // **Revival.** An overturned ruling stands again exactly when one that had displaced it has just
+  // fallen, and nothing that now stands contradicts it.
   claim every at, ruling in before {
-    if ruling.overturned_by is some(displacer) {
-      @rulings[at].stands()
-        == (result.overturned.has(displacer)
+    if not ruling.stands {
+      @rulings[at].stands
+        == (was_displaced(ruling, result.overturned)
           and not any other in @rulings { demands(other, ruling.facts, ruling.winner.opponent()) })
     }
   }
 
-  // The record says truly what displaced each ruling, and the result says what was revived.
+  // The record remembers all that displaced each ruling, and the result says what was revived.
   claim every at, ruling in before {
-    if @rulings[at].overturned_by is some(displacer) {
-      displacer == (ruling.overturned_by else before.size + 1)
-    }
+    @rulings[at].overturned_by
+      == if result.overturned.has(at + 1) {
+        ruling.overturned_by + [before.size + 1]
+      } else {
+        ruling.overturned_by
+      }
   }
 
   claim every number: Number {
     result.revived.has(number)
-      == (number <= before.size and not before[number - 1].stands() and @ruling(number).stands())
+      == (number <= before.size and not before[number - 1].stands and @ruling(number).stands)
   }
 
   claim is_in_order(result.revived)
@@ -159,21 +172,15 @@ pub fn Record.overturn(edit self, facts: Facts, winner: Side) -> Reversal {
   overturned = @precedents_for(winner.opponent(), facts)
   revived = @revived_without(overturned)
   new_number = @rulings.size + 1
-  set_overturned_by(edit @rulings, overturned, new_number)
-  set_overturned_by(edit @rulings, revived, none)
+  for at, edit ruling in @rulings {
+    if overturned.has(at + 1) {
+      ruling.stands = false
+      ruling.overturned_by.push(new_number)
+    } else if revived.has(at + 1) {
+      ruling.stands = true
+    }
+  }
+
   @rulings.push(Ruling { facts, winner })
   Reversal { overturned, revived }
-}
-
-fn set_overturned_by(edit rulings: [Ruling], numbers: [Number], displacer: Number?) {
-  claim every at, ruling in old rulings {
-    identical(rulings[at].facts, ruling.facts)
-      and rulings[at].winner == ruling.winner
-      and rulings[at].overturned_by
-        == if numbers.has(at + 1) { displacer } else { ruling.overturned_by }
-  }
-
-  for at, edit ruling in rulings {
-    if numbers.has(at + 1) { ruling.overturned_by = displacer }
-  }
 }

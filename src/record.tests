@@ -22,7 +22,7 @@ test "a case that's weaker for the earlier winner can go either way" {
 
 // ## Overturning
 
-fn Record.standing(self) -> List<Number> { @numbers_where(ruling => ruling.stands()) }
+fn Record.standing(self) -> List<Number> { @numbers_where(ruling => ruling.stands) }
 
 test "an overturned ruling keeps its number, and binds nobody" {
   var record = Record()
@@ -30,8 +30,13 @@ test "an overturned ruling keeps its number, and binds nobody" {
   record.rule(with_facts([:warned, :custom]), :plaintiff)
   expect record.overturn(with_facts([:night, :warned, :custom]), :defendant)
     == Reversal { overturned: [1, 2] }
-  expect record.ruling(1)
-    == Ruling { facts: with_facts([:night, :custom]), winner: :plaintiff, overturned_by: 3 }
+  expect record.ruling(1) == Ruling {
+    facts: with_facts([:night, :custom]),
+    winner: :plaintiff,
+    stands: false,
+    overturned_by: [3],
+  }
+
   expect record.precedents_for(:plaintiff, with_facts([:night, :custom])) == []
 }
 

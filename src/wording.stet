@@ -123,7 +123,7 @@ pub fn full_record(game: Game) -> Text {
   var lines = List<Text>()
   for at, ruling in game.record.rulings {
     hearing = game.hearings[at]
-    status = if ruling.overturned_by is some(number) { "OVERTURNED by #{number}" } else { "stands" }
+    status = if ruling.stands { "stands" } else { "OVERTURNED by {numbers(ruling.overturned_by)}" }
     lines.push(citation(game, at + 1))
     lines.push(
       "     won by {hearing.case.party(ruling.winner).title} on Judge {game.judges[hearing.seat].name}'s turn; {status}"

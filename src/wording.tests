@@ -85,6 +85,16 @@ test "the record says whose turn it was, and the standings only count rulings th
     """
 }
 
+test "the record names every ruling whose fall could revive one" {
+  var game = Game(["Ann", "Bo", "Cy"], List.filled(4, suit(:agnes, :clover, [:night, :custom])))
+  for turn in 0..4 {
+    _ = game.decide(turn % 3, Decision { slot: 0, winner: Side.all[turn % 2], may_overturn: true })
+  }
+
+  expect full_record(game).lines().filter_map(line => line.cut_text("; ").1)
+    == ["OVERTURNED by #2 and #4", "stands", "OVERTURNED by #4", "stands"]
+}
+
 test "a reversal says what fell and what came back" {
   var game = after_one_ruling()
   _ = game.decide(1, Decision { slot: 0, winner: :defendant, may_overturn: true })

@@ -44,7 +44,7 @@ class Ruling:
     facts: tuple
     side: int
     winner: str
-    overturned_by: int = 0
+    stands: bool = True
     displaced: tuple = ()
 
 
@@ -56,7 +56,7 @@ class Referee:
         return [
             number
             for number, ruling in self.rulings.items()
-            if not ruling.overturned_by
+            if ruling.stands
             and ruling.side != side
             and cases_bound(ruling.facts, ruling.side) & cases_bound(facts, side)
         ]
@@ -67,17 +67,20 @@ class Referee:
         new.displaced = tuple(fallen)
         self.rulings[len(self.rulings) + 1] = new
         for number in fallen:
-            self.rulings[number].overturned_by = len(self.rulings)
+            self.rulings[number].stands = False
         revived = []
         for number in sorted({each for one in fallen for each in self.rulings[one].displaced}):
             ruling = self.rulings[number]
-            if ruling.overturned_by and not self.against(ruling.facts, ruling.side):
-                ruling.overturned_by = 0
+            if not ruling.stands and not self.against(ruling.facts, ruling.side):
+                ruling.stands = True
                 revived.append(number)
         return revived
 
+    def displacers(self, number):
+        return [by for by, ruling in self.rulings.items() if number in ruling.displaced]
+
     def points(self, clients):
-        return sum(not each.overturned_by and each.winner in clients for each in self.rulings.values())
+        return sum(each.stands and each.winner in clients for each in self.rulings.values())
 
 
 class Player:
@@ -169,9 +172,10 @@ def play(number):
 
     judge.send("record\nbench")
     record = judge.read_through("Standing wins")
-    entries = re.findall(r"#(\d+) .*\n +won by (\w+) .*; (?:stands|OVERTURNED by #(\d+))", record)
-    assert [(int(n), winner, int(by or 0)) for n, winner, by in entries] == [
-        (n, ruling.winner, ruling.overturned_by) for n, ruling in referee.rulings.items()
+    entries = re.findall(r"#(\d+) .*\n +won by (\w+) .*; (?:stands|OVERTURNED by (.+))", record)
+    assert [(int(n), winner, cited("", by)) for n, winner, by in entries] == [
+        (n, ruling.winner, [] if ruling.stands else referee.displacers(n))
+        for n, ruling in referee.rulings.items()
     ], record
     return seen, (tuple(each.name for each in order), tuple(each.clients for each in order))
 
