@@ -486,6 +486,37 @@ test "a flood is slowed down, and only costs a connection that has stopped readi
   })
 }
 
+const longest_remarks = "say {"honk".repeat(127)}\n".repeat(45)
+
+test "a rival who floods the court from one new connection after another cuts nobody off" {
+  with_server(() => {
+    ticket = join_for_ticket("Ann")
+    _ = start_game(["Bo", "Cy"])
+
+    // This only takes a second or two, and Bo's link is too slow for it.
+    for i in 0..8 { _ = send("rival{i}", "{ticket}\n{longest_remarks}") }
+
+    _ = receive("Bo")
+    expect send("Bo", "bench").contains("On the bench: Ann, Bo, Cy.\n")
+  })
+}
+
+test "a judge who is being slowed down isn't cut off when the others all talk at once" {
+  with_server(() => {
+    judges: List<Str> = ["Ann", "Bo", "Cy", "Di", "Ed"]
+    for judge in judges { _ = join(judge) }
+    _ = tasks.map(judges, judge => {
+      if judge == "Ann" { return write_bytes(judge, "bench\n".repeat(100), 10s) }
+      _ = tasks.sleep(1s)
+      write_bytes(judge, longest_remarks, 1s)
+    })
+
+    wait(10s)
+    for judge in judges { expect not receive(judge).contains("too far behind") }
+    expect send("Bo", "bench").ends_with("On the bench: Ann, Bo, Cy, Di, Ed.\n")
+  })
+}
+
 test "an hour of silence ends the connection" {
   with_server(() => {
     _ = join("Ann")
