@@ -29,6 +29,7 @@ type Move =
   | reconnect
   | start
   | clerk
+  | say
   | rule(for_plaintiff: Bool)
   | wait
 
@@ -52,6 +53,7 @@ fn Courthouse.try_move(
       }
       :start => draft.act(edit tx, id, :start)
       :clerk => draft.act(edit tx, id, :call_clerk)
+      :say => draft.act(edit tx, id, :say("honk".repeat(127)))
       :rule(for_plaintiff) => draft.act(edit tx, id, :rule(Finding {
         slot: 0,
         winner: :side(if for_plaintiff { :plaintiff } else { :defendant }),
@@ -70,21 +72,53 @@ fn Courthouse.try_move(
   true
 }
 
+// Four players, who read all their mail and remember their keys.
+type Players { ids: List<VisitorId>, keys: List<Text> = ["", "", "", ""] }
+
+fn Players.new(edit house: Courthouse) -> Players {
+  Players { ids: List.filled_by(4, _ => house.admit()) }
+}
+
+fn Players.play(edit self, edit house: Courthouse, moves: [(Player, Move)]) {
+  for (player, move) in moves {
+    _ = house.try_move(edit @ids[player], "judge{player}", @keys, move)
+    mail = house.take_outbox(@ids[player]).text
+    if mail.cut_text("`resume garden ").1 is some(rest) { @keys[player] = rest[..32] }
+  }
+}
+
 test "however judges come and go, nothing panics, and nothing is left an hour after they've gone" (
   moves: List<(Player, Move)>,
 ) {
   var house = Courthouse {}
-  var ids = List.filled_by(4, _ => house.admit()), keys: List<Text> = ["", "", "", ""]
-  opening: List<(Player, Move)> = [(0, :join), (1, :join), (2, :join), (0, :start)]
-  for (player, move) in opening + moves {
-    _ = house.try_move(edit ids[player], "judge{player}", keys, move)
-    mail = house.take_outbox(ids[player]).text
-    if mail.cut_text("`resume garden ").1 is some(rest) { keys[player] = rest[..32] }
-  }
+  var players = Players(edit house)
+  players.play(edit house, [(0, :join), (1, :join), (2, :join), (0, :start)])
+  players.play(edit house, moves)
 
   var tx = Tx.for_test()
-  for id in ids { house.disconnect(edit tx, id) }
+  for id in players.ids { house.disconnect(edit tx, id) }
   _ = tasks.sleep(1h)
   house.close_forgotten_courts()
   expect house.courts.is_empty() and house.deserted_since.is_empty() and house.visitors.is_empty()
+}
+
+type Routine = List<(Player, Move)> where it.size <= 8
+
+test "nothing that the others do over and over in an instant cuts off a judge who is behind" (
+  routine: Routine,
+  is_playing: Bool,
+) {
+  var house = Courthouse {}, tx = Tx.for_test()
+  var players = Players(edit house)
+  victim = house.admit()
+  house.join(edit tx, victim, "garden", "victim")
+  players.play(edit house, [(0, :join), (1, :join), (2, :join)])
+  if is_playing { players.play(edit house, [(0, :start)]) }
+  house.tell(edit tx, victim, "x".repeat(48 << 10))
+
+  for _ in 0..120 {
+    players.play(edit house, routine.filter(((_, move)) => move is not :wait))
+  }
+
+  expect not house.take_outbox(victim).is_last
 }
