@@ -16,6 +16,7 @@
 7. My score is the number of standing rulings that my clients won.
 8. Nobody else is told my key, and nobody takes my seat in a game without it.
 9. My clients are drawn afresh for each game, apart from the order of turns and the cases.
+10. Nobody can have me cut off by talking, or by coming and going.
 
 ## Other rules that a player would notice
 - There are twice as many villagers as judges, so each is the client of exactly one. Each sues three times and is sued three times, and both parties to a case may be one judge's clients.
@@ -33,4 +34,5 @@
 - Resuming closes the connection that had the seat. A wrong key closes your own.
 - A game whose judges are all cut off is kept for an hour. If there are over 1,000 of those, the one that has waited longest is closed.
 - A mistyped command is refused, and the connection stays open, since people type these by hand. A remark with control characters is refused.
-- A connection is closed after a line of over 512 bytes, an hour of silence, or falling 64 KB behind. After a burst of 50 lines, it's slowed to 10 a second.
+- A connection is closed after a line of over 512 bytes, an hour of silence, a minute of not reading what's waiting for it, or falling 64 KB behind. After a burst of 50 lines, it's slowed to 10 a second.
+- A judge who is 32 KB behind misses remarks, comings and goings until they catch up, and is told so. They still get verdicts, dockets, scores and answers.

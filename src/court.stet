@@ -3,7 +3,7 @@ part secrecy
 
 import codec
 import sha256
-import ./mail { Letter, Refused, VisitorId, mail_for }
+import ./mail { Kind, Letter, Refused, VisitorId, mail_for }
 import ./protocol { Action, Finding, Name, Page }
 import ./session { Session, after_clerk_rules_for_absent }
 
@@ -123,7 +123,7 @@ pub fn Court.join(edit self, visitor: VisitorId, name: Name) -> List<Letter> {
 
   ticket = "If you're cut off during a game, reconnect and type `resume {@name} {key}`."
   [Letter { to: visitor, text: ticket }]
-    + @announce("Judge {name} joins the court of {@name}. {@roll_call()}\n{advice}")
+    + @chatter("Judge {name} joins the court of {@name}. {@roll_call()}\n{advice}")
 }
 
 // In a game, the clerk takes the rest of this judge's turns.
@@ -134,7 +134,7 @@ pub fn Court.leave(edit self, visitor: VisitorId, now: MonotonicTime) -> List<Le
 
   member = @members.remove(@position_of(visitor))
   farewell = "Judge {member.name} has left."
-  if @is_bench_vacant() { @call_next_case(farewell, now) } else { @announce(farewell) }
+  if @is_bench_vacant() { @call_next_case(farewell, now) } else { @chatter(farewell) }
 }
 
 pub fn Court.disconnect(edit self, visitor: VisitorId, now: MonotonicTime) -> List<Letter> {
@@ -146,7 +146,7 @@ pub fn Court.disconnect(edit self, visitor: VisitorId, now: MonotonicTime) -> Li
   if not @is_playing() { return @leave(visitor, now) }
   at = @position_of(visitor)
   @members[at].visitor = none
-  @announce("Judge {@members[at].name} has been cut off, and their seat is being kept.")
+  @chatter("Judge {@members[at].name} has been cut off, and their seat is being kept.")
 }
 
 // `replaced` is the connection that had the seat, which may have died without our noticing.
@@ -169,7 +169,7 @@ pub fn Court.resume(edit self, visitor: VisitorId, key: Str) -> Resumption? {
   at = try @members.find_where(member => sha256.constant_time_eq(member.key, key))
   replaced = replace(edit @members[at].visitor, visitor)
   name = @members[at].name
-  var letters = @announce("Judge {name} is back.")
+  var letters = @chatter("Judge {name} is back.")
   if @session is some(latest) {
     letters.push(Letter { to: visitor, text: latest.position(name) })
   }
@@ -244,7 +244,7 @@ pub fn Court.act(
     :rule(finding) => @rule(name, finding, now)
     :call_clerk => @call_clerk(now)
     :show(page) => [Letter { to: visitor, text: @page(name, page) }]
-    :say(remark) => @announce("{name} says: {remark}")
+    :say(remark) => @chatter("{name} says: {remark}")
   }
 }
 
@@ -299,7 +299,7 @@ fn new_seed() -> u64 { Random.bytes(8).load_le64(0) }
 
 fn Court.briefings(self) -> List<Letter> {
   latest = @session else panic("a game has started")
-  @tell_each(name => latest.briefing(name))
+  @tell_each(:business, name => latest.briefing(name))
 }
 
 fn Court.rule(edit self, name: Name, finding: Finding, now: MonotonicTime) -> List<Letter> {
@@ -358,7 +358,7 @@ fn Court.next_case_letters(self, news: Str, verdicts: [Text]) -> List<Letter> {
     }
   }
 
-  @announce(bulletin(news, verdicts)) + @positions()
+  @tell_each(:business, _ => bulletin(news, verdicts)) + @positions()
 }
 
 fn bulletin(news: Str, verdicts: [Text]) -> Text {
@@ -367,7 +367,7 @@ fn bulletin(news: Str, verdicts: [Text]) -> Text {
 
 fn Court.positions(self) -> List<Letter> {
   latest = @session else panic("a game has started")
-  @tell_each(name => latest.position(name))
+  @tell_each(:business, name => latest.position(name))
 }
 
 fn Court.session_in_play(edit self) -> edit Session fails Refused {
@@ -382,17 +382,17 @@ fn no_game() -> Refused {
 
 // ## Letters
 
-fn Court.announce(self, text: Str) -> List<Letter> { @tell_each(_ => text) }
+fn Court.chatter(self, text: Str) -> List<Letter> { @tell_each(:chatter, _ => text) }
 
 // Sends each judge who is connected the text that's written for their name.
-fn Court.tell_each(self, write: fn(Name) -> Text) -> List<Letter> {
+fn Court.tell_each(self, kind: Kind, write: fn(Name) -> Text) -> List<Letter> {
   claim every visitor: VisitorId {
     if @members.first_where(member => member.visitor == visitor) is some(member) {
-      mail_for(visitor, result) == [Letter { to: visitor, text: write(member.name) }]
+      mail_for(visitor, result) == [Letter { to: visitor, text: write(member.name), kind }]
     } else {
       mail_for(visitor, result).is_empty()
     }
   }
 
-  @members.filter_map(member => Letter { to: try member.visitor, text: write(member.name) })
+  @members.filter_map(member => Letter { to: try member.visitor, text: write(member.name), kind })
 }

@@ -6,13 +6,14 @@ import ./court { Court }
 import ./mail { Letter, Refused, VisitorId }
 import ./protocol { Action, Name }
 
-const max_outbox_size = 64 << 10  // A visitor who falls further behind is disconnected.
-const max_deserted_courts = 1000  // The others are limited by the number of connections.
+const max_outbox_size = 64 << 10       // A visitor who falls further behind is disconnected.
+const max_size_for_chatter = 32 << 10  // The rest of an outbox is kept for business.
+const max_deserted_courts = 1000       // The others are limited by the number of connections.
 const deserted_court_life = 1h
 const mail_arrived = tasks.Notify.new()
 
 // If `is_last` is set, the connection ends after this text.
-pub data Outbox { text: Text = "", is_last: Bool = false }
+pub data Outbox { text: Text = "", is_last: Bool = false, has_missed_chatter: Bool = false }
 
 data Visitor { court: Name? = none, outbox: Outbox = Outbox {} }
 
@@ -150,24 +151,41 @@ pub fn Courthouse.take_outbox(edit self, id: VisitorId) -> Outbox {
 }
 
 pub fn Courthouse.tell(edit self, edit tx: Tx, id: VisitorId, text: Str) {
-  // Only this visitor is told, and they are unless they've been dismissed or are 64 KB behind.
+  @post(edit tx, Letter { to: id, text })
+}
+
+fn Courthouse.post(edit self, edit tx: Tx, letter: Letter) {
+  // Only this visitor is told, and they are unless they've been dismissed or are too far behind.
   claim every other: VisitorId {
-    if other != id { @visitors.get(other) == (old @visitors).get(other) }
+    if other != letter.to { @visitors.get(other) == (old @visitors).get(other) }
   }
 
-  claim if (old @visitors).get(id) is some(was)
-      and not was.outbox.is_last
-      and was.outbox.text.size + text.size <= 64 << 10 {
-    @visitors.get(id) is some(now)
-      and not now.outbox.is_last
-      and now.outbox.text == was.outbox.text + text + "\n"
+  claim if (old @visitors).get(letter.to) is some(was) and not was.outbox.is_last {
+    spec room = if letter.kind is :business { 64 << 10 } else { 32 << 10 }
+
+    @visitors.get(letter.to) is some(now)
+      and if was.outbox.text.size + letter.text.size <= room {
+        not now.outbox.is_last and now.outbox.text == was.outbox.text + letter.text + "\n"
+      } else {
+        now.outbox.is_last == (letter.kind is :business)
+      }
   }
 
-  edit outbox = @visitors.at_to_edit(id).outbox
+  edit outbox = @visitors.at_to_edit(letter.to).outbox
   if outbox.is_last { return }
-  outbox.is_last = outbox.text.size + text.size > max_outbox_size
-  outbox.text.add(if outbox.is_last { "You fell too far behind.\n" } else { "{text}\n" })
-  tx.wake_all(bell(id))
+  size = outbox.text.size + letter.text.size
+  if letter.kind is :chatter and size > max_size_for_chatter {
+    if outbox.has_missed_chatter { return }
+    outbox.has_missed_chatter = true
+    outbox.text.add("You're behind, and have missed some remarks, comings or goings.\n")
+  } else if size > max_outbox_size {
+    outbox.is_last = true
+    outbox.text.add("You fell too far behind.\n")
+  } else {
+    outbox.text.add("{letter.text}\n")
+  }
+
+  tx.wake_all(bell(letter.to))
 }
 
 // Tells a visitor one last thing, after which their connection ends.
@@ -178,8 +196,8 @@ pub fn Courthouse.dismiss(edit self, edit tx: Tx, id: VisitorId, text: Str) {
 
 fn Courthouse.deliver(edit self, edit tx: Tx, letters: [Letter]) {
   // A letter only goes to its addressee, and none is left out.
-  claim before Courthouse.tell(_, _, id, text) { letters.has(Letter { to: id, text }) }
-  claim Courthouse.tell.calls.size == letters.size
+  claim before Courthouse.post(_, _, letter) { letters.has(letter) }
+  claim Courthouse.post.calls.size == letters.size
 
-  for letter in letters { @tell(edit tx, letter.to, letter.text) }
+  for letter in letters { @post(edit tx, letter) }
 }

@@ -122,3 +122,26 @@ test "nothing that the others do over and over in an instant cuts off a judge wh
 
   expect not house.take_outbox(victim).is_last
 }
+
+test "a judge who is behind misses chatter but none of the game, until they're 64 KB behind" {
+  var house = Courthouse {}, tx = Tx.for_test()
+  var players = Players(edit house)
+  laggard = house.admit()
+  house.join(edit tx, laggard, "garden", "laggard")
+  house.tell(edit tx, laggard, "x".repeat(32 << 10))
+  players.play(edit house, [(0, :join), (1, :join), (0, :say), (0, :start)])
+  players.play(edit house, [(0, :wait), (0, :clerk), (0, :say)])
+
+  heard = house.take_outbox(laggard).text.cut_text("xx\n").1 else panic("the filler was sent")
+  expect heard.starts_with("You're behind, and have missed some remarks, comings or goings.\n\nAll")
+  expect heard.contains("Entered:    #1 ") and heard.contains("=== Turn 2 of 18")
+  expect heard.count("You're behind") == 1 and not heard.contains(" says: ")
+
+  players.play(edit house, [(0, :say)])
+  expect house.take_outbox(laggard).text.starts_with("judge0 says: honk")
+
+  house.tell(edit tx, laggard, "x".repeat(64 << 10))
+  players.play(edit house, [(0, :wait), (0, :clerk)])
+  outbox = house.take_outbox(laggard)
+  expect outbox.is_last and outbox.text.ends_with("x\nYou fell too far behind.\n")
+}

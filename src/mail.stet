@@ -2,8 +2,12 @@
 
 pub type VisitorId = distinct Int
 
+// Chatter is remarks, comings and goings. Others can cause any amount of it, so someone who is
+// behind does without. Business is the rest: the game's news, and answers to their own commands.
+pub type Kind = business | chatter
+
 // One or more lines, without the last newline.
-pub data Letter { to: VisitorId, text: Text }
+pub data Letter { to: VisitorId, text: Text, kind: Kind = :business }
 
 // For claims: the letters that one visitor gets, in order.
 pub spec fn mail_for(visitor: VisitorId, letters: [Letter]) -> [Letter] {

@@ -464,7 +464,7 @@ test "a typing slip keeps the connection open, and quit closes it" {
   })
 }
 
-test "a flood is slowed down, and only costs a connection that has stopped reading" {
+test "a flood is slowed down, and a connection that has stopped reading is closed" {
   with_server(() => {
     for judge in ["Ann", "Bo", "Cy"] { _ = join(judge) }
     flood = "say {"honk".repeat(125)}\n".repeat(100)
@@ -481,7 +481,10 @@ test "a flood is slowed down, and only costs a connection that has stopped readi
 
     elapsed_ms = checkpoint().at - started
     expect elapsed_ms > 35_000
-    expect receive("Cy").contains("You fell too far behind.\n")
+
+    // The listener gives up on a connection that reads nothing for a minute.
+    expect send("Bo", "bench").ends_with("On the bench: Ann, Bo, Cy.\n")
+    wait(1m)
     expect send("Bo", "bench").ends_with("On the bench: Ann, Bo.\n")
   })
 }
@@ -496,7 +499,7 @@ test "a rival who floods the court from one new connection after another cuts no
     // This only takes a second or two, and Bo's link is too slow for it.
     for i in 0..8 { _ = send("rival{i}", "{ticket}\n{longest_remarks}") }
 
-    _ = receive("Bo")
+    expect receive("Bo").count("You're behind, and have missed some remarks") == 1
     expect send("Bo", "bench").contains("On the bench: Ann, Bo, Cy.\n")
   })
 }

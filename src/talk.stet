@@ -12,8 +12,8 @@ import ./protocol { Command }
 
 const max_line_size = 512
 
-// Faster lines are slowed down. A burst of the longest remarks fits in an outbox, so nobody can
-// get another judge disconnected by flooding the court.
+// Faster lines are slowed down. A burst of the longest remarks fits in an outbox's room for
+// chatter.
 const pace = BucketLimit { n: 10, per: 1s, burst: 50 }
 
 // A judge may have nothing to type while the others take their turns.
