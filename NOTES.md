@@ -35,4 +35,5 @@
 - A game whose judges are all cut off is kept for an hour. If there are over 1,000 of those, the one that has waited longest is closed.
 - A mistyped command is refused, and the connection stays open, since people type these by hand. A remark with control characters is refused.
 - A connection is closed after a line of over 512 bytes, an hour of silence, a minute of not reading what's waiting for it, or falling 64 KB behind. After a burst of 50 lines, it's slowed to 10 a second.
+- The server admits as many connections as fit in its memory at 256 KB each, and tells the rest that it's full.
 - A judge who is 32 KB behind misses remarks, comings and goings until they catch up, and is told so. They still get verdicts, dockets, scores and answers.

@@ -6,7 +6,7 @@ import ./court { Court }
 import ./mail { Letter, Refused, VisitorId }
 import ./protocol { Action, Name }
 
-const max_outbox_size = 64 << 10       // A visitor who falls further behind is disconnected.
+pub const max_outbox_size = 64 << 10   // A visitor who falls further behind is disconnected.
 const max_size_for_chatter = 32 << 10  // The rest of an outbox is kept for business.
 const max_deserted_courts = 1000       // The others are limited by the number of connections.
 const deserted_court_life = 1h

@@ -16,8 +16,13 @@ const max_line_size = 512
 // chatter.
 const pace = BucketLimit { n: 10, per: 1s, burst: 50 }
 
-// A judge may have nothing to type while the others take their turns.
-pub const options: listener.Options = listener.Options { idle_timeout: 1h, shutdown_timeout: 4s }
+pub const options: listener.Options = listener.Options {
+  idle_timeout: 1h,  // A judge may have nothing to type while the others take their turns.
+  shutdown_timeout: 4s,
+  // One outbox is filling, one is being sent, and `send` may hold back as much again. The fourth
+  // is for the court, and for room to grow.
+  memory_per_connection: 4 * courthouse.max_outbox_size,
+}
 
 // However the connection ends, even in a panic, its Visit is dropped, and that runs the cleanup.
 unique type Visit { id: VisitorId } cleanup disconnect(id)

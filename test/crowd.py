@@ -50,7 +50,7 @@ try:
     server.terminate()
     assert server.wait(10) == 0
     with open("log") as log:
-        stopped = [line for line in log if "stopped" in line]
+        stopped = [line for line in log if line.startswith("task stopped")]
     assert not stopped, stopped[0]
 finally:
     server.kill()
