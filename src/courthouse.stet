@@ -195,8 +195,8 @@ pub fn Courthouse.dismiss(edit self, edit tx: Tx, id: VisitorId, text: Str) {
 }
 
 fn Courthouse.deliver(edit self, edit tx: Tx, letters: [Letter]) {
-  // A letter only goes to its addressee, and none is left out.
-  claim before Courthouse.post(_, _, letter) { letters.has(letter) }
+  // Each letter is posted once, in order, and nothing else is.
+  claim before Courthouse.post(_, _, letter) { letters.get(Courthouse.post.calls.size) == letter }
   claim Courthouse.post.calls.size == letters.size
 
   for letter in letters { @post(edit tx, letter) }
