@@ -6,6 +6,7 @@ import cli
 import net
 import tasks
 import server/listener
+import ./clients { Clients }
 import ./court { Court }
 import ./courthouse { Shared }
 import ./session { Session }
@@ -17,6 +18,16 @@ data Options is cli.Cli {
 
 // Games are only dealt where the seeds are proved to be fresh.
 claim never uses Session.deal except [Court.start]
+
+// Clients are only read by way of the methods that secrecy.stet has a proof for.
+claim never uses Clients.of except [Court.act, Court.leave, Court.disconnect, Court.resume]
+
+claim never uses Clients.final_scores except [
+  Court.act,
+  Court.leave,
+  Court.disconnect,
+  Court.resume,
+]
 
 // The exit code is 2 for a bad option, and 1 for any other failure.
 fn main() {
