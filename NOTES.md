@@ -4,6 +4,9 @@
 - **What does "may revive" leave open?** Here, when a ruling is overturned, each ruling that it had overturned stands again, unless another standing ruling contradicts it. That includes one that was revived and overturned again in between. One that is blocked stays overturned, and only comes back when the blocker falls if the blocker had once overturned it too.
 - **Does a ruling about geese bind a case about pies?** Here it does. The spec says "any case at least as strong", so only the facts count.
 - **What does a client score?** Here, a point for each ruling in their favor that still stands at the end.
+- **Should strangers be able to close a deserted game?** Here they can, by deserting 1,000 games of their own, which takes seconds. The alternative is to refuse new games while that many are kept, which strangers could bring about too, or a quota for each address.
+- **Should a court be private?** Here anyone who knows its name can take a free seat between games, and can type `start`, which replaces the last game's record. The alternative is a password for each court.
+- **After a game, is someone who takes a departed judge's name that judge?** Here they're shown that judge's clients as their own until the next game, if the capitals match. The scores have already revealed them. The alternative is to show none, even to the same player coming back.
 - **Should a game outlast the server?** The spec doesn't ask for that, so nothing is saved.
 
 ## Rules that must always hold
@@ -28,7 +31,6 @@
 - Judges who are level on points and reputation share the win. A judge who has left is still scored.
 - The clerk hears case A and follows precedent. In an open case the side with more facts wins, and a tie goes to the defendant. The absent judge earns no reputation.
 - Nobody can join during a game. A finished game's record can be read until the next one starts.
-- Someone who joins after a game, under the name of a judge who has left, is shown that judge's clients until the next game. The scores have already revealed them.
 - Names are 1 to 16 letters or digits. Capitals don't matter in commands, or in telling names apart.
 - Hanging up between games gives up your seat. In a game it's kept, and after the game until someone joins or starts another.
 - Resuming closes the connection that had the seat. A wrong key closes your own.

@@ -48,7 +48,7 @@ Each proof is about a call that returns. A call that panics is dropped, and chan
 - On a judge's turn, a ruling for a party to a case on the docket is refused exactly when it contradicts a standing precedent that they didn't ask to overturn, or can't pay for. The refusal's text cites each of those precedents by number, and the game is left as it was.
 - A ruling that's accepted is entered for the case and the party that the judge asked for, and only that case leaves the docket.
 - No ruling is removed or renumbered during a game, or has its case or its winner changed.
-- Overturning fells exactly the rulings in the way. It revives exactly those that they had displaced and that nothing standing contradicts.
+- Overturning fells exactly the rulings in the way. It revives exactly those that they had ever displaced and that nothing standing contradicts.
 - A ruling only falls when the sitting judge asks and pays. It costs them 1 each, it costs nobody else, and no reputation goes below 0.
 - A judge's verdict is written from a true list of the rulings that were followed, overturned and revived. Its text cites each that was overturned or revived.
 
@@ -64,17 +64,20 @@ Each proof is about a call that returns. A call that panics is dropped, and chan
 - Each key is 16 random bytes. Each game draws two random seeds, one for the order of turns and the cases, and one for the clients, and neither affects the other's part.
 
 ## Where the proofs stop
-They begin with a parsed command and end with a court's letters, each addressed to a connection. Beyond that, it's proved that delivering a letter adds it to its addressee's outbox, if there's room, and to no other. Nothing is proved about how long a reply takes, or how hard the shuffles are to guess.
+They begin with a parsed command and end with a court's letters, each addressed to a connection. Beyond that, it's proved that letters are delivered once each and in order, to the addressee's outbox if there's room, and to no other. One that's marked as chatter never ends a connection. Nothing is proved about how long a reply takes, or how hard the shuffles are to guess.
+
+The proof of secrecy goes through a court's methods one by one. The compiler stops a new one from reading clients, but not from reading keys.
 
 That a connection is in its court once, and that a judge who rules has a seat in the game, are checked at run time.
 
 ## What's only tested
 - Reading commands, and the rest of the wording: the docket's citations, the record, the standings, the clerk's verdicts and the announcement of the scores. That a text cites no other rulings than the right ones is only tested too.
 - Matching a connection to its court, announcing each verdict, handing a court's letters on for delivery, and writing an outbox to its own socket.
+- That remarks, comings and goings are marked as chatter, so that a flood cuts nobody off.
 - The deal: that each villager is one judge's client and has the same number of cases, and that orders of turns and pairs of clients come up about equally often.
 - How long a seat or a deserted court is kept after a game or a hang-up, and the server's limits.
 
-The tests in src/main.tests run the server on a simulated network, including players who act at once. One follows the clients and keys through leaving, resuming and a second game. test/run.py plays 60 games at once on the built server, and checks the citations, refusals, reversals, records and scores against a referee of its own, and that the games were dealt differently.
+The tests in src/main.tests run the server on a simulated network, including players who act at once. One follows the clients and keys through leaving, resuming and a second game. test/run.py plays 60 games at once on the built server, and checks the citations, refusals, reversals, records and scores against a referee of its own, and that the games were dealt differently. test/crowd.py fills a small server with connections that never read, and checks that it doesn't run out of memory.
 
 ## The code
 | In src/ | Has |
