@@ -1,13 +1,7 @@
 # Notes
 
 ## Open questions about the spec
-- **What does "may revive" leave open?** Here, when a ruling is overturned, each ruling that it had overturned stands again, unless another standing ruling contradicts it. That includes one that was revived and overturned again in between. One that is blocked stays overturned, and only comes back when the blocker falls if the blocker had once overturned it too.
-- **Does a ruling about geese bind a case about pies?** Here it does. The spec says "any case at least as strong", so only the facts count.
-- **What does a client score?** Here, a point for each ruling in their favor that still stands at the end.
-- **Should strangers be able to close a deserted game?** Here they can, by deserting 1,000 games of their own, which takes seconds. The alternative is to refuse new games while that many are kept, which strangers could bring about too, or a quota for each address.
-- **Should a court be private?** Here anyone who knows its name can take a free seat between games, and can type `start`, which replaces the last game's record. The alternative is a password for each court.
-- **After a game, is someone who takes a departed judge's name that judge?** Here they're shown that judge's clients as their own until the next game, if the capitals match. The scores have already revealed them. The alternative is to show none, even to the same player coming back.
-- **Should a game outlast the server?** The spec doesn't ask for that, so nothing is saved.
+None.
 
 ## Rules that must always hold
 1. No two standing rulings ever demand opposite results for the same case.
@@ -19,23 +13,39 @@
 7. My score is the number of standing rulings that my clients won.
 8. Nobody else is told my key, and nobody takes my seat in a game without it.
 9. My clients are drawn afresh for each game, apart from the order of turns and the cases.
-10. Nobody can have me cut off by talking, or by coming and going.
+10. Nobody can have me cut off by talking, or by coming and going. Appointing and dismissing magistrates count as that.
+11. A magistrate obeys precedent and pays exactly as I do. It takes only its own turns, and a game never waits for one.
+12. A magistrate never cheats. Its choice depends only on its temper, its own clients and what every judge can see, and never on others' clients or on cases that haven't reached the docket.
+13. Until the game ends, a magistrate's clients show only through the rulings that it chooses.
 
 ## Other rules that a player would notice
 - There are twice as many villagers as judges, so each is the client of exactly one. Each sues three times and is sued three times, and both parties to a case may be one judge's clients.
 - The order of turns is shuffled for each game. Every case is heard, so the last two turns have fewer to choose from.
 - Each side of a case has one to three facts.
+- Only the facts count, so a ruling about geese binds a case about pies.
+- When a ruling falls, each that it had ever overturned may stand again, even one that was revived and overturned again in between. One that a standing ruling blocks stays overturned, and only comes back when the blocker falls if the blocker had once overturned it too.
 - `overturn` with nothing in the way is a plain ruling, and is free. It can't be used apart from a case.
 - A ruling that follows precedent is a precedent too, so a well-followed rule costs more to overturn.
 - For a ruling that doesn't stand, `record` names every ruling that has ever overturned it.
 - Judges who are level on points and reputation share the win. A judge who has left is still scored.
 - The clerk hears case A and follows precedent. In an open case the side with more facts wins, and a tie goes to the defendant. The absent judge earns no reputation.
 - Nobody can join during a game. A finished game's record can be read until the next one starts.
+- Courts aren't private. Between games, anyone who knows a court's name can take a seat and type `start`.
+- After a game, someone who takes a departed judge's name, with the same capitals, is shown that judge's clients as their own until the next game.
+- Nothing is saved, so no game outlasts the server.
 - Names are 1 to 16 letters or digits. Capitals don't matter in commands, or in telling names apart.
-- Hanging up between games gives up your seat. In a game it's kept, and after the game until someone joins or starts another.
+- Hanging up between games gives up your seat. In a game it's kept, and after the game until someone joins, appoints a magistrate or starts another.
 - Resuming closes the connection that had the seat. A wrong key closes your own.
-- A game whose judges are all cut off is kept for an hour. If there are over 1,000 of those, the one that has waited longest is closed.
+- A game whose people are all cut off is kept for an hour. If there are over 1,000 of those, the one that has waited longest is closed, even if strangers deserted the rest.
 - A mistyped command is refused, and the connection stays open, since people type these by hand. A remark with control characters is refused.
 - A connection is closed after a line of over 512 bytes, an hour of silence, a minute of not reading what's waiting for it, or falling 64 KB behind. After a burst of 50 lines, it's slowed to 10 a second.
 - The server admits as many connections as fit in its memory at 256 KB each, and tells the rest that it's full.
 - A judge who is 32 KB behind misses remarks, comings and goings until they catch up, and is told so. They still get verdicts, dockets, scores and answers.
+
+### Magistrates
+- An appointment has the refusals of a join, in the same order: a game in progress, a full bench, a name in use. A magistrate has no key.
+- `dismiss` is refused in a game. Otherwise any word but a magistrate's name gets "No magistrate has that name."
+- Someone who joins a full bench takes the place of the magistrate appointed last, unless their name is in use, even by that magistrate. Those already there hear it step down, as after `dismiss`, and then everyone hears of the join.
+- Magistrates stay for the next game, even if a newcomer's join is what ends the last kept seat. A court closes when its last person gives up their seat.
+- A magistrate rules as soon as its turn comes. People get the verdicts in order, and then one docket or the scores. At the start, "All rise!" and their clients come first.
+- Whoever is told that a game takes more judges is also told of `appoint`.
