@@ -86,6 +86,11 @@ pub fn Game.docket(self) -> [Case] {
   @pending.first_items(docket_size)
 }
 
+// The game without the cases that have yet to reach the docket, which no judge can see.
+pub fn Game.as_seen(self) -> Game {
+  Game { judges: @judges, record: @record, hearings: @hearings, pending: copy @docket() }
+}
+
 pub fn Game.hearing(self, number: Number) -> read Hearing { @hearings[number - 1] }
 
 // `slot` is a position on the docket. Precedents are only overturned if the judge asks for that.
