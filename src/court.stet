@@ -5,7 +5,7 @@ import codec
 import sha256
 import ./mail { Kind, Letter, Refused, VisitorId, mail_for }
 import ./protocol { Action, Finding, Name, Page }
-import ./session { Session, after_clerk_rules_for_absent }
+import ./session { Session }
 
 const min_judges = 3
 const max_judges = 5
@@ -60,7 +60,7 @@ spec fn Court.turns_taken(self) -> Int {
 }
 
 spec fn Court.ruled_only_for_leavers(self, after: Int) -> Bool {
-  if @session is some(latest) { latest.game.had_only_absentees(after, @names()) }
+  if @session is some(latest) { latest.game.had_only_others(after, @names()) }
 }
 
 pub fn Court.new(name: Name, now: MonotonicTime) -> Court { Court { name, turn_began: now } }
@@ -323,7 +323,7 @@ fn Court.call_clerk(edit self, now: MonotonicTime) -> List<Letter> {
 
 // Whether it's the turn of a judge who has left.
 fn Court.is_bench_vacant(self) -> Bool {
-  @session is some(latest) and latest.game.waits_for_absentee(@names())
+  @session is some(latest) and latest.game.waits_for_other(@names())
 }
 
 // Announces the news, has the clerk rule for any judges who have left, and starts the next turn.
@@ -331,15 +331,14 @@ fn Court.call_next_case(edit self, news: Str, now: MonotonicTime) -> List<Letter
   claim identical(self, Court { ..old self, session: @session, turn_began: now })
   claim old @session is some(earlier)
     and @session is some(later)
-    and after_clerk_rules_for_absent(earlier.game, @names()) is (game, verdicts)
-    and identical(later.game, game)
     and later.continues(earlier)
-    and game.had_only_absentees(earlier.game.hearings.size, @names())
-    and result == @next_case_letters(news, verdicts)
+    and later.game.had_only_others(earlier.game.hearings.size, @names())
+
+  claim last Session.play_on returned verdicts and result == @next_case_letters(news, verdicts)
 
   present = @names()
   edit latest = @session else panic("a game has started")
-  verdicts = latest.rule_for_absent(present)
+  verdicts = latest.play_on(present, [])
   @turn_began = now
   @next_case_letters(news, verdicts)
 }

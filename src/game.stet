@@ -67,15 +67,14 @@ pub fn Game.sitting_judge(self) -> read Judge {
 }
 
 // Whether it's the turn of a judge who isn't one of these.
-pub fn Game.waits_for_absentee(self, present: [Text]) -> Bool {
-  not @is_over() and not present.has(@sitting_judge().name)
+pub fn Game.waits_for_other(self, names: [Text]) -> Bool {
+  not @is_over() and not names.has(@sitting_judge().name)
 }
 
-// For claims: from this position in the record on, every turn was that of a judge who isn't
-// present.
-pub spec fn Game.had_only_absentees(self, from: Int, present: [Text]) -> Bool {
+// For claims: from this position in the record on, no turn was that of one of these judges.
+pub spec fn Game.had_only_others(self, from: Int, names: [Text]) -> Bool {
   every at, hearing in @hearings {
-    if at >= from { not present.has(@judges[hearing.seat].name) }
+    if at >= from { not names.has(@judges[hearing.seat].name) }
   }
 }
 

@@ -7,6 +7,8 @@ import ./game { Decision, Game }
 // A timid magistrate never overturns.
 pub type Temper = bold | timid
 
+pub data Magistrate { name: Text, temper: Temper }
+
 // Chooses for the sitting judge, whose clients are `own`.
 pub fn choose(game: Game, temper: Temper, own: [Villager]) -> Decision {
   require not game.is_over()

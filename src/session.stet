@@ -5,6 +5,7 @@ import ./cases { Case }
 import ./clients { Clients }
 import ./facts { Side }
 import ./game { Decision, Game, Hearing, Objection, Outcome, Seat, is_true_of }
+import ./magistrate { Magistrate }
 import ./mail { Refused }
 import ./protocol { Finding, Page, Party }
 import ./wording
@@ -193,39 +194,40 @@ pub fn Session.rule_by_clerk(edit self) -> Text {
   clerk_rules(edit @game)
 }
 
-// Has the clerk take turns until it's the turn of a judge who is present. Returns the verdicts.
-pub fn Session.rule_for_absent(edit self, present: [Text]) -> List<Text> {
-  claim Clients.of never called and Clients.final_scores never called
-  claim Game.decide never called
-  claim @game.had_only_absentees(old @game.hearings.size, present)
-  claim not @game.waits_for_absentee(present)
-  claim identical((@game, result), after_clerk_rules_for_absent(old @game, present))
+// Takes turns until it's the turn of one of these people. A magistrate takes its own, and the clerk
+// takes those of the judges who have left. Returns the verdicts.
+pub fn Session.play_on(edit self, people: [Text], magistrates: [Magistrate]) -> List<Text> {
+  claim Clients.final_scores never called
+  claim @game.had_only_others(old @game.hearings.size, people)
+  claim not @game.waits_for_other(people)
 
-  clerk_rules_for_absent(edit @game, present)
+  var verdicts = List<Text>()
+  while @game.waits_for_other(people) {
+    choice = @magistrates_choice(magistrates)
+    verdicts.push(server_rules(edit @game, choice))
+  }
+
+  verdicts
 }
 
-// For claims, which can't make a call that edits.
-pub fn after_clerk_rules_for_absent(game: Game, present: [Text]) -> (Game, List<Text>) {
-  var after = copy game
-  verdicts = clerk_rules_for_absent(edit after, present)
-  (after, verdicts)
+// This is none unless the sitting judge is a magistrate.
+fn Session.magistrates_choice(self, magistrates: [Magistrate]) -> Decision? {
+  sitting = try magistrates.first_where(each => each.name == @game.sitting_judge().name)
+  magistrate.choose(@game, sitting.temper, @clients.of(@game.turn()))
+}
+
+// Enters a magistrate's choice, or with none, the clerk's ruling.
+fn server_rules(edit game: Game, choice: Decision?) -> Text {
+  decision = choice else return clerk_rules(edit game)
+  name = game.sitting_judge().name
+  outcome = game.decide(game.turn(), decision) catch _ { panic("the choice was tried on a copy") }
+  verdict_by(name, game, outcome)
 }
 
 fn clerk_rules(edit game: Game) -> Text {
   author = "The clerk, sitting in for Judge {game.sitting_judge().name},"
   outcome = game.decide_by_clerk()
   wording.verdict(game, author, outcome)
-}
-
-fn clerk_rules_for_absent(edit game: Game, present: [Text]) -> List<Text> {
-  claim game.had_only_absentees(old game.hearings.size, present)
-  claim not game.waits_for_absentee(present)
-  claim game.continues(old game)
-
-  var verdicts = List<Text>()
-  while game.waits_for_absentee(present) { verdicts.push(clerk_rules(edit game)) }
-
-  verdicts
 }
 
 fn side_of(party: Party, case: Case) -> Side {

@@ -60,3 +60,40 @@ test "a judge who rules out of turn is told whose turn it is" {
   refusal = session.rule(order[each(0, 2)], finding_for(:side(:plaintiff), 0)) catch e { e.reason }
   expect refusal == "It's Judge {order[1]}'s turn."
 }
+
+// ## Magistrates
+
+// Who gave each of these verdicts.
+fn authors(verdicts: [Text]) -> List<Text> {
+  verdicts.map(verdict => "{verdict.cut_text(" finds for ").0.trim()}")
+}
+
+test "the clerk and a magistrate each take their own turn, and stop at a person's" {
+  var session = Session.deal(names, 1, 1)
+  order = session.game.judges.map(judge => copy judge.name)
+  magistrates = [Magistrate { name: order[1], temper: :bold }]
+  expect authors(session.play_on([order[2]], magistrates))
+    == ["The clerk, sitting in for Judge {order[0]},", "Judge {order[1]}"]
+  expect session.game.sitting_judge().name == order[2]
+  expect session.play_on([order[2]], magistrates).is_empty()
+}
+
+test "a magistrate's turn is just as if a person with its clients had typed its choice" (
+  public_seed: u64,
+  secret_seed: u64,
+  tempers: [magistrate.Temper; 3],
+) {
+  var played = Session.deal(names, public_seed, secret_seed)
+  var typed = copy played, verdicts = List<Text>()
+  order = played.game.judges.map(judge => copy judge.name)
+  for turn in 0..18 {
+    seat = turn % 3
+    Decision { slot, winner, may_overturn } =
+      magistrate.choose(typed.game, tempers[seat], typed.clients.of(seat))
+    verdicts.push(typed.rule(order[seat], Finding { slot, winner: :side(winner), may_overturn }))
+  }
+
+  magistrates = List.filled_by(3, seat => Magistrate { name: order[seat], temper: tempers[seat] })
+  expect played.play_on([], magistrates) == verdicts
+  expect played.game.is_over() and played.game.judges == typed.game.judges
+}
