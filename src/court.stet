@@ -3,6 +3,7 @@ part secrecy
 
 import codec
 import sha256
+import ./magistrate { Magistrate, Temper }
 import ./mail { Kind, Letter, Refused, VisitorId, mail_for }
 import ./protocol { Action, Finding, Name, Page }
 import ./session { Session }
@@ -10,9 +11,34 @@ import ./session { Session }
 const min_judges = 3
 const max_judges = 5
 const time_to_think = 2m  // After this, anyone in the court may have the clerk take the turn.
+const how_to_appoint = "Type `appoint NAME` to add a magistrate."
 
-// A judge who is cut off during a game is away, and has no visitor until they resume with the key.
-data Member { name: Name, key: Text, visitor: VisitorId? }
+// A person who is cut off during a game is away, and has no visitor until they resume with the key.
+type Role = person(key: Text, visitor: VisitorId?) | magistrate(Temper)
+
+data Member { name: Name, role: Role }
+
+fn Member.key(self) -> Text? {
+  if @role is :person(key, _) { key } else { none }
+}
+
+fn Member.visitor(self) -> VisitorId? {
+  if @role is :person(_, visitor) { visitor } else { none }
+}
+
+fn Member.temper(self) -> Temper? {
+  if @role is :magistrate(temper) { temper } else { none }
+}
+
+fn Member.is_magistrate(self) -> Bool { @role is :magistrate(_) }
+
+fn Member.is_away(self) -> Bool { @role is :person(_, none) }
+
+// Returns the visitor that had the seat.
+fn Member.replace_visitor(edit self, visitor: VisitorId?) -> VisitorId? {
+  :person(_, seated) = edit @role else panic("a magistrate has no key or connection")
+  replace(edit seated, visitor)
+}
 
 // A session that's over is kept until the next one starts.
 pub type Court {
@@ -25,16 +51,16 @@ pub type Court {
   claim @members.all_distinct(member => member.name)
   claim every at, member in @members {
     every other in 0..at {
-      member.visitor is none or @members[other].visitor != member.visitor
+      member.visitor() is none or @members[other].visitor() != member.visitor()
     }
   }
-  // **Seats.** Joining and resuming are the only ways into a seat.
+  // **Seats.** Joining and resuming are the only ways for a person to get a seat.
   claim every pub method except [join, resume] {
     every member in @members {
-      any was in old @members {
+      member.is_magistrate() or any was in old @members {
         was.name == member.name
-          and was.key == member.key
-          and (member.visitor is none or member.visitor == was.visitor)
+          and was.key() == member.key()
+          and (member.visitor() is none or member.visitor() == was.visitor())
       }
     }
   }
@@ -44,30 +70,30 @@ pub type Court {
       @session is some(later) and later.continues(earlier)
     }
   }
-  // **Turns.** Except by `act`, a turn is only taken for a judge who has left.
-  claim every pub method except [act] { @ruled_only_for_leavers(after: (old self).turns_taken()) }
+  // **Turns.** Except by `act`, a turn is only taken for a magistrate or a judge who has left.
+  claim every pub method except [act] { @took_no_persons_turn(after: (old self).turns_taken()) }
   // The time to think only starts again with a new turn or a new game.
   claim every pub method {
     if (old self).is_playing() and @turns_taken() == (old self).turns_taken() {
       @turn_began == old @turn_began
     }
   }
-  // The game never waits for a judge who has left.
-  claim every pub method { (old self).is_bench_vacant() or not @is_bench_vacant() }
+  // The game never waits for a magistrate, or for a judge who has left.
+  claim every pub method { (old self).is_servers_turn() or not @is_servers_turn() }
 
 spec fn Court.turns_taken(self) -> Int {
   if @session is some(latest) { latest.game.hearings.size } else { 0 }
 }
 
-spec fn Court.ruled_only_for_leavers(self, after: Int) -> Bool {
-  if @session is some(latest) { latest.game.had_only_others(after, @names()) }
+spec fn Court.took_no_persons_turn(self, after: Int) -> Bool {
+  if @session is some(latest) { latest.game.had_only_others(after, @people()) }
 }
 
 pub fn Court.new(name: Name, now: MonotonicTime) -> Court { Court { name, turn_began: now } }
 
-pub fn Court.is_empty(self) -> Bool { @members.is_empty() }
+pub fn Court.has_people(self) -> Bool { @members.any(member => not member.is_magistrate()) }
 
-pub fn Court.is_deserted(self) -> Bool { @members.all(member => member.visitor is none) }
+pub fn Court.is_deserted(self) -> Bool { @members.all(member => member.visitor() is none) }
 
 fn Court.is_playing(self) -> Bool {
   claim result == (@session is some(latest) and not latest.game.docket().is_empty())
@@ -81,9 +107,15 @@ fn Court.names(self) -> List<Text> {
   @members.map(member => "{member.name}")
 }
 
-spec fn connected(members: [Member]) -> [Member] {
-  members.filter(member => member.visitor is not none)
+fn Court.people(self) -> List<Text> {
+  @members.filter_map(member => if member.is_magistrate() { none } else { "{member.name}" })
 }
+
+fn Court.magistrates(self) -> List<Magistrate> {
+  @members.filter_map(member => Magistrate { name: member.name, temper: try member.temper() })
+}
+
+spec fn present(members: [Member]) -> [Member] { members.filter(member => not member.is_away()) }
 
 // ## Coming and going
 
@@ -91,7 +123,7 @@ pub fn Court.join(edit self, visitor: VisitorId, name: Name) -> List<Letter> {
   require not @has_visitor(visitor)
 
   // Nobody joins during a game. Otherwise there's room for five, under different names.
-  spec here = connected(old @members)
+  spec here = present(old @members)
   claim fails
     == ((old self).is_playing()
       or here.size >= 5
@@ -100,41 +132,58 @@ pub fn Court.join(edit self, visitor: VisitorId, name: Name) -> List<Letter> {
   // The new seat's key is 16 bytes that were drawn for it.
   claim if succeeds {
     last Random.bytes(16) returned drawn
-      and @members == here + [Member { name, key: codec.hex(drawn), visitor }]
+      and @members == here + [Member { name, role: :person(codec.hex(drawn), visitor) }]
   }
 
+  @check_between_games()
+  @release_empty_seats()
+  @check_has_room_for(name)
+  key = codec.hex(Random.bytes(16))
+  @members.push(Member { name, role: :person(key, visitor) })
+  ticket = "If you're cut off during a game, reconnect and type `resume {@name} {key}`."
+  [Letter { to: visitor, text: ticket }] + @welcome("Judge {name} joins the court of {@name}.")
+}
+
+fn Court.appoint(edit self, name: Name, temper: Temper) -> List<Letter> {
+  @check_between_games()
+  @release_empty_seats()
+  @check_has_room_for(name)
+  @members.push(Member { name, role: :magistrate(temper) })
+  @welcome("Judge {name} is appointed as a {temper.name} magistrate.")
+}
+
+fn Court.check_between_games(self) {
   if @is_playing() {
     fail Refused { reason: "That court is in the middle of a game." }
   }
+}
 
-  @release_empty_seats()
+fn Court.check_has_room_for(self, name: Name) {
   if @members.size >= max_judges { fail Refused { reason: "That bench is full." } }
   if @members.any(member => member.name.equals_no_case_ascii(name)) {
     fail Refused { reason: "That court already has a judge of that name." }
   }
+}
 
-  key = codec.hex(Random.bytes(16))
-  @members.push(Member { name, key, visitor })
+fn Court.welcome(self, news: Str) -> List<Letter> {
   advice = if @members.size < min_judges {
-    "A game takes {min_judges} to {max_judges} judges."
+    "A game takes {min_judges} to {max_judges} judges. {how_to_appoint}"
   } else {
     "Type `start` when everyone is here."
   }
 
-  ticket = "If you're cut off during a game, reconnect and type `resume {@name} {key}`."
-  [Letter { to: visitor, text: ticket }]
-    + @chatter("Judge {name} joins the court of {@name}. {@roll_call()}\n{advice}")
+  @chatter("{news} {@roll_call()}\n{advice}")
 }
 
 // In a game, the clerk takes the rest of this judge's turns.
 pub fn Court.leave(edit self, visitor: VisitorId, now: MonotonicTime) -> List<Letter> {
   claim not @has_visitor(visitor)
   claim if @turns_taken() != (old self).turns_taken() { @turn_began == now }
-  claim every member in old @members { @members.has(member) == (member.visitor != visitor) }
+  claim every member in old @members { @members.has(member) == (member.visitor() != visitor) }
 
   member = @members.remove(@position_of(visitor))
   farewell = "Judge {member.name} has left."
-  if @is_bench_vacant() { @call_next_case(farewell, now) } else { @chatter(farewell) }
+  if @is_servers_turn() { @call_next_case(farewell, now) } else { @chatter(farewell) }
 }
 
 pub fn Court.disconnect(edit self, visitor: VisitorId, now: MonotonicTime) -> List<Letter> {
@@ -145,7 +194,7 @@ pub fn Court.disconnect(edit self, visitor: VisitorId, now: MonotonicTime) -> Li
 
   if not @is_playing() { return @leave(visitor, now) }
   at = @position_of(visitor)
-  @members[at].visitor = none
+  _ = @members[at].replace_visitor(none)
   @chatter("Judge {@members[at].name} has been cut off, and their seat is being kept.")
 }
 
@@ -156,18 +205,22 @@ pub data Resumption { letters: List<Letter>, replaced: VisitorId? }
 pub fn Court.resume(edit self, visitor: VisitorId, key: Str) -> Resumption? {
   require not @has_visitor(visitor)
 
-  claim (result is not none) == (old @members).any(member => member.key == key)
+  claim (result is not none) == (old @members).any(member => member.key() == key)
   claim if result is none { identical(self, old self) }
   claim if result is some(resumption) {
     any at, was in old @members {
-      was.key == key
-        and resumption.replaced == was.visitor
-        and @members == (old @members).with_item_at(at, Member { ..was, visitor })
+      was.key() == key
+        and resumption.replaced == was.visitor()
+        and @members
+          == (old @members).with_item_at(at, Member { ..was, role: :person(key, visitor) })
     }
   }
 
-  at = try @members.find_where(member => sha256.constant_time_eq(member.key, key))
-  replaced = replace(edit @members[at].visitor, visitor)
+  at = try @members.find_where(member => {
+    member.role is :person(own, _) and sha256.constant_time_eq(own, key)
+  })
+
+  replaced = @members[at].replace_visitor(visitor)
   name = @members[at].name
   var letters = @chatter("Judge {name} is back.")
   if @session is some(latest) {
@@ -179,22 +232,22 @@ pub fn Court.resume(edit self, visitor: VisitorId, key: Str) -> Resumption? {
 
 // Once a game is over, those who are away can still come back for the scores, until the court
 // begins to gather for another.
-fn Court.release_empty_seats(edit self) { @members.retain(member => member.visitor is not none) }
+fn Court.release_empty_seats(edit self) { @members.retain(member => not member.is_away()) }
 
 fn Court.has_visitor(self, visitor: VisitorId) -> Bool {
-  @members.any(member => member.visitor == visitor)
+  @members.any(member => member.visitor() == visitor)
 }
 
 spec fn Court.name_of(self, visitor: VisitorId) -> Name? {
-  @members.first_where(member => member.visitor == visitor)?.name
+  @members.first_where(member => member.visitor() == visitor)?.name
 }
 
 spec fn Court.is_seated_as(self, visitor: VisitorId, name: Str) -> Bool {
-  any member in @members { member.visitor == visitor and member.name == name }
+  any member in @members { member.visitor() == visitor and member.name == name }
 }
 
 fn Court.position_of(self, visitor: VisitorId) -> Size {
-  @members.find_where(member => member.visitor == visitor)
+  @members.find_where(member => member.visitor() == visitor)
     else panic("the courthouse only sends a visitor to their own court")
 }
 
@@ -215,16 +268,16 @@ pub fn Court.act(
 
   claim if succeeds and action is :rule(_) { Session.rule returned _ }
 
-  // **Turns.** Nobody else takes the turn of a judge who is still a member, except that the clerk
+  // **Turns.** Nobody else takes the turn of a person who is still a member, except that the clerk
   // can be called once they've had two minutes.
   claim if before.is_playing() and before.session is some(earlier) {
     spec may_take_turn = match action {
       :rule(_) => before.is_seated_as(visitor, earlier.game.sitting_judge().name)
       :call_clerk => now - before.turn_began >= 2m
-      :start | :show(_) | :say(_) => false
+      :appoint(_, _) | :start | :show(_) | :say(_) => false
     }
 
-    @ruled_only_for_leavers(after: before.turns_taken() + if may_take_turn { 1 } else { 0 })
+    @took_no_persons_turn(after: before.turns_taken() + if may_take_turn { 1 } else { 0 })
   }
 
   // Each turn has its full time to think, and after that the clerk does come.
@@ -240,6 +293,7 @@ pub fn Court.act(
 
   name = @members[@position_of(visitor)].name
   match action {
+    :appoint(appointee, temper) => @appoint(appointee, temper)
     :start => @start(now)
     :rule(finding) => @rule(name, finding, now)
     :call_clerk => @call_clerk(now)
@@ -255,8 +309,12 @@ fn Court.page(self, name: Name, page: Page) -> Text {
 }
 
 fn Court.roll_call(self) -> Text {
-  names =
-    @members.map(member => "{member.name}{if member.visitor is none { " (away)" } else { "" }}")
+  names = @members.map(member => match member.role {
+    :person(_, some(_)) => "{member.name}"
+    :person(_, none) => "{member.name} (away)"
+    :magistrate(temper) => "{member.name} ({temper.name} magistrate)"
+  })
+
   "On the bench: {names.join(", ")}."
 }
 
@@ -269,26 +327,34 @@ fn Court.start(edit self, now: MonotonicTime) -> List<Letter> {
       and is_seed_from(Random.bytes.calls[1], secret_seed)
   }
 
-  // The game is the one that was dealt, to the members who are connected.
-  claim fails == ((old self).is_playing() or connected(old @members).size < 3)
+  // The game is the one that was dealt, to the members who aren't away.
+  claim fails == ((old self).is_playing() or present(old @members).size < 3)
   claim if succeeds {
     last Session.deal(names, _, _) returned dealt
       and names == @names()
       and @session is some(latest)
-      and identical(latest, dealt)
+      and latest.continues(dealt)
+      and @took_no_persons_turn(after: 0)
   }
 
-  claim if succeeds { result == @briefings() + @positions() }
+  claim if succeeds {
+    last Session.play_on returned verdicts and result == @opening_letters(verdicts)
+  }
 
   if @is_playing() { fail Refused { reason: "The game has already started." } }
   @release_empty_seats()
   if @members.size < min_judges {
-    fail Refused { reason: "A game takes at least {min_judges} judges." }
+    fail Refused { reason: "A game takes at least {min_judges} judges. {how_to_appoint}" }
   }
 
   @session = Session.deal(@names(), public_seed: new_seed(), secret_seed: new_seed())
-  @turn_began = now
-  @briefings() + @positions()
+  verdicts = @play_on(now)
+  @opening_letters(verdicts)
+}
+
+fn Court.opening_letters(self, verdicts: [Text]) -> List<Letter> {
+  latest = @session else panic("a game has started")
+  @tell_each(:business, name => bulletin(latest.briefing(name), verdicts)) + @positions()
 }
 
 spec fn is_seed_from(draw: CallOf<Random.bytes>, seed: u64) -> Bool {
@@ -296,11 +362,6 @@ spec fn is_seed_from(draw: CallOf<Random.bytes>, seed: u64) -> Bool {
 }
 
 fn new_seed() -> u64 { Random.bytes(8).load_le64(0) }
-
-fn Court.briefings(self) -> List<Letter> {
-  latest = @session else panic("a game has started")
-  @tell_each(:business, name => latest.briefing(name))
-}
 
 fn Court.rule(edit self, name: Name, finding: Finding, now: MonotonicTime) -> List<Letter> {
   verdict = @session_in_play().rule(name, finding)
@@ -321,26 +382,32 @@ fn Court.call_clerk(edit self, now: MonotonicTime) -> List<Letter> {
   @call_next_case(verdict, now)
 }
 
-// Whether it's the turn of a judge who has left.
-fn Court.is_bench_vacant(self) -> Bool {
-  @session is some(latest) and latest.game.waits_for_other(@names())
+// Whether it's the turn of a magistrate, or of a judge who has left.
+fn Court.is_servers_turn(self) -> Bool {
+  @session is some(latest) and latest.game.waits_for_other(@people())
 }
 
-// Announces the news, has the clerk rule for any judges who have left, and starts the next turn.
+// Announces the news, and goes on to the next person's turn.
 fn Court.call_next_case(edit self, news: Str, now: MonotonicTime) -> List<Letter> {
   claim identical(self, Court { ..old self, session: @session, turn_began: now })
   claim old @session is some(earlier)
     and @session is some(later)
     and later.continues(earlier)
-    and later.game.had_only_others(earlier.game.hearings.size, @names())
+    and later.game.had_only_others(earlier.game.hearings.size, @people())
 
   claim last Session.play_on returned verdicts and result == @next_case_letters(news, verdicts)
 
-  present = @names()
-  edit latest = @session else panic("a game has started")
-  verdicts = latest.play_on(present, [])
-  @turn_began = now
+  verdicts = @play_on(now)
   @next_case_letters(news, verdicts)
+}
+
+// Has the magistrates and the clerk rule until a person's turn begins. Returns the verdicts.
+fn Court.play_on(edit self, now: MonotonicTime) -> List<Text> {
+  people = @people()
+  magistrates = @magistrates()
+  @turn_began = now
+  edit latest = @session else panic("a game has started")
+  latest.play_on(people, magistrates)
 }
 
 fn Court.next_case_letters(self, news: Str, verdicts: [Text]) -> List<Letter> {
@@ -386,12 +453,12 @@ fn Court.chatter(self, text: Str) -> List<Letter> { @tell_each(:chatter, _ => te
 // Sends each judge who is connected the text that's written for their name.
 fn Court.tell_each(self, kind: Kind, write: fn(Name) -> Text) -> List<Letter> {
   claim every visitor: VisitorId {
-    if @members.first_where(member => member.visitor == visitor) is some(member) {
+    if @members.first_where(member => member.visitor() == visitor) is some(member) {
       mail_for(visitor, result) == [Letter { to: visitor, text: write(member.name), kind }]
     } else {
       mail_for(visitor, result).is_empty()
     }
   }
 
-  @members.filter_map(member => Letter { to: try member.visitor, text: write(member.name), kind })
+  @members.filter_map(member => Letter { to: try member.visitor(), text: write(member.name), kind })
 }

@@ -19,7 +19,7 @@ data Visitor { court: Name? = none, outbox: Outbox = Outbox {} }
 
 pub type Courthouse {
   courts: Table<Name, Court> = Table(),
-  deserted_since: Table<Name, MonotonicTime> = Table(),  // The courts whose judges are all away.
+  deserted_since: Table<Name, MonotonicTime> = Table(),  // The courts whose people are all away.
   visitors: Table<VisitorId, Visitor> = Table(),
   visitors_admitted: Int = 0,
 }
@@ -117,7 +117,7 @@ pub fn Courthouse.act(edit self, edit tx: Tx, id: VisitorId, action: Action) {
 // ## Closing courts
 
 fn Courthouse.note_departure(edit self, name: Name) {
-  if @courts.at(name).is_empty() { return @close(name) }
+  if not @courts.at(name).has_people() { return @close(name) }
   if not @courts.at(name).is_deserted() { return }
 
   @deserted_since.put(name, Clock.monotonic())

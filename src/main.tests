@@ -38,7 +38,7 @@ test "judges hear who joins and leaves their own court" {
     wait(1s)
     expect receive("Ann").lines() == [
       "Judge Bo joins the court of garden. On the bench: Ann, Bo.",
-      "A game takes 3 to 5 judges.",
+      "A game takes 3 to 5 judges. Type `appoint NAME` to add a magistrate.",
       "Judge Bo has left.",
     ]
     expect receive("Cy") == ""
@@ -83,7 +83,8 @@ test "a game needs three judges, and then shuts its doors" {
   with_server(() => {
     expect send("Ann", "start").ends_with("Refused: First type `join COURT NAME`.\n")
     for judge in ["Ann", "Bo"] { _ = join(judge) }
-    expect send("Bo", "start") == "Refused: A game takes at least 3 judges.\n"
+    expect send("Bo", "start")
+      == "Refused: A game takes at least 3 judges. Type `appoint NAME` to add a magistrate.\n"
     expect send("Bo", "rule a plaintiff").starts_with("Refused: No game is under way.")
     _ = join("Cy")
     expect send("Cy", "start").contains("=== Turn 1 of 18")
@@ -344,7 +345,8 @@ test "after a game, a seat is kept until someone joins or starts another" {
     }
 
     // Commands that are refused give up nobody's seat.
-    expect send("Bo", "start") == "Refused: A game takes at least 3 judges.\n"
+    expect send("Bo", "start")
+      == "Refused: A game takes at least 3 judges. Type `appoint NAME` to add a magistrate.\n"
     expect send("Cy", "join garden Bo").ends_with("already has a judge of that name.\n")
     if each(true, false) {
       expect send("Ann", ticket).contains("Judge Ann is back.\n\n=== The court rises")
@@ -366,6 +368,99 @@ test "talking and resuming buy a judge no time, and the next turn has its own tw
     wait(1s)
     expect send(order[1], "clerk").contains("The clerk, sitting in for Judge {order[0]},")
     expect send(order[1], "clerk").ends_with("may think for another 120 seconds.\n")
+  })
+}
+
+// ## Magistrates
+
+const full_roll_call = "On the bench: Ann, Owl (bold magistrate), Mole (timid magistrate)."
+
+// Ann joins, and appoints Owl and Mole. Returns the line that resumes her seat.
+fn sit_alone() -> Text {
+  ticket = join_for_ticket("Ann")
+  _ = send("Ann", "appoint Owl\nappoint Mole timid")
+  ticket
+}
+
+test "an appointment is announced as a join is, without a key" {
+  with_server(() => {
+    _ = join("Ann")
+    expect send("Ann", "appoint Owl").lines() == [
+      "Judge Owl is appointed as a bold magistrate. On the bench: Ann, Owl (bold magistrate).",
+      "A game takes 3 to 5 judges. Type `appoint NAME` to add a magistrate.",
+    ]
+    expect send("Ann", "appoint Mole timid").lines() == [
+      "Judge Mole is appointed as a timid magistrate. {full_roll_call}",
+      "Type `start` when everyone is here.",
+    ]
+    expect send("Ann", "bench") == "{full_roll_call}\n"
+  })
+}
+
+test "an appointment is refused as a join is" {
+  with_server(() => {
+    expect send("Ann", "appoint Owl").ends_with("Refused: First type `join COURT NAME`.\n")
+    _ = sit_alone()
+    for name in ["owl", "ANN"] {
+      expect send("Ann", "appoint {name}")
+        == "Refused: That court already has a judge of that name.\n"
+    }
+
+    for line in ["appoint", "appoint Toad sleepy", "appoint Toad bold timid"] {
+      expect send("Ann", line)
+        == "Refused: Type it as `appoint NAME`, `appoint NAME bold` or `appoint NAME timid`.\n"
+    }
+
+    expect send("Ann", "appoint Toad:") == "Refused: A name is 1 to 16 letters or digits.\n"
+    _ = send("Ann", "appoint Toad\nappoint Wren")
+    expect send("Ann", "appoint Newt") == "Refused: That bench is full.\n"
+    _ = send("Ann", "start")
+    expect send("Ann", "appoint Newt") == "Refused: That court is in the middle of a game.\n"
+  })
+}
+
+// The verdicts' authors and numbers, the dockets' turns and the scores' heading, in order.
+fn outline(heard: Str) -> List<Text> {
+  var items = List<Text>()
+  for line in heard.lines() {
+    if line.cut_text(" finds for ") is (author, some(_)) { items.push(author) }
+    if line.starts_with("  Entered:") { items.push("#{between(line, "#", " ")}") }
+    if line.starts_with("=== Turn ") { items.push(between(line, "=== ", ":")) }
+    if line.starts_with("=== The court rises") { items.push("scores") }
+  }
+
+  items
+}
+
+test "one person plays whole games, and gets the verdicts in order and then one docket" {
+  with_server(() => {
+    _ = sit_alone()
+    var places = Set<Int>()
+    while places.size < 3 {
+      var heard = send("Ann", "start")
+      expect heard.starts_with("\nAll rise! ")
+        and heard.lines()[2].starts_with("Your secret clients")
+      order = between(heard, "in this order: ", ".").split_text(", ").map(name => "{name}")
+      expect order.sorted() == ["Ann", "Mole", "Owl"]
+
+      var expected = List<Text>()
+      for turn in 0..18 {
+        if order[turn % 3] == "Ann" {
+          places.add(turn % 3)
+          expect outline(heard) == expected + ["Turn {turn + 1} of 18"]
+          expected = []
+          heard = send("Ann", "rule a plaintiff")
+          if heard.starts_with("Refused: That contradicts") {
+            heard = send("Ann", "rule a defendant")
+          }
+        }
+
+        expected += ["Judge {order[turn % 3]}", "#{turn + 1}"]
+      }
+
+      expect outline(heard) == expected + ["scores"]
+      expect order.all(judge => heard.contains("\nJudge {judge}: "))
+    }
   })
 }
 

@@ -1,6 +1,7 @@
 // Parses the lines that players type. Capitals don't matter.
 import ./cases { Villager }
 import ./facts { Side }
+import ./magistrate { Temper }
 import ./mail { Refused }
 
 const max_name_size = 16
@@ -19,7 +20,13 @@ pub data Finding { slot: Size, winner: Party, may_overturn: Bool }
 pub type Page = docket | record | bench | clients
 
 // What a judge can do inside a court.
-pub type Action = start | rule(Finding) | call_clerk | show(Page) | say(Text)
+pub type Action =
+  | appoint(Name, Temper)
+  | start
+  | rule(Finding)
+  | call_clerk
+  | show(Page)
+  | say(Text)
 
 pub type Command =
   | help
@@ -45,6 +52,12 @@ pub fn parse(line: [u8]) -> Command? fails Refused {
     ("resume", [court, key]) => :resume(parse_name(court.lower_ascii()), key.lower_ascii())
     ("resume", _) => fail usage("resume COURT KEY")
     ("leave", []) => :leave
+    ("appoint", [name]) => :act(:appoint(parse_name(name), :bold))
+    ("appoint", [name, word]) if Temper.from_name(word.lower_ascii()) is some(temper) =>
+      :act(:appoint(parse_name(name), temper))
+    ("appoint", _) => fail Refused {
+      reason: "Type it as `appoint NAME`, `appoint NAME bold` or `appoint NAME timid`.",
+    }
     ("clerk", []) => :act(:call_clerk)
     ("start", []) => :act(:start)
     ("rule" | "overturn", [letter, winner] | [letter, "for", winner]) => :act(:rule(Finding {

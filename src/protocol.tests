@@ -5,6 +5,12 @@ test "a ruling takes a letter and a winner, in any capitals" {
     == :act(:rule(Finding { slot: 0, winner: :side(:defendant), may_overturn: true }))
 }
 
+test "a magistrate is bold unless it's appointed as timid" {
+  expect parse(each("appoint Owl", "APPOINT Owl Bold")) == :act(:appoint("Owl", :bold))
+  expect parse("appoint Owl TIMID") == :act(:appoint("Owl", :timid))
+  expect parse("appoint timid") == :act(:appoint("timid", :bold))
+}
+
 test "a malformed command is refused" {
   line = each(
     "rule",
@@ -22,5 +28,5 @@ test "a malformed command is refused" {
 }
 
 test "no line makes the parser panic" (rest: List<u8>) {
-  _ = parse(concat([each("", "rule ", "rule a ", "join ", "say "), rest])) catch _ {}
+  _ = parse(concat([each("", "rule ", "rule a ", "join ", "appoint ", "say "), rest])) catch _ {}
 }

@@ -19,7 +19,9 @@ spec fn are_alike(a: Court, b: Court) -> Bool {
 
 spec fn are_same_members(a: [Member], b: [Member]) -> Bool {
   a.size == b.size and every at, member in a {
-    member.name == b[at].name and member.visitor == b[at].visitor
+    member.name == b[at].name
+      and member.visitor() == b[at].visitor()
+      and member.temper() == b[at].temper()
   }
 }
 
@@ -34,8 +36,8 @@ spec fn have_same_game(a: Court, b: Court) -> Bool {
 // The listener's own key and clients are the same in both. After a game, all the clients count.
 spec fn have_same_secrets_for(listener: VisitorId, a: Court, b: Court) -> Bool {
   every at, member in a.members {
-    if member.visitor == listener and b.members.get(at) is some(twin) {
-      member.key == twin.key
+    if member.visitor() == listener and b.members.get(at) is some(twin) {
+      member.key() == twin.key()
         and if a.session is some(one) and b.session is some(other) {
           one.has_same_clients_for(member.name, other)
         }
@@ -90,24 +92,10 @@ proof fn same_positions(listener: VisitorId, a: Court, b: Court) {
   }
 }
 
-proof fn same_briefings(listener: VisitorId, a: Court, b: Court) {
-  claim if are_alike(a, b)
-      and have_same_secrets_for(listener, a, b)
-      and a.briefings() returns one
-      and b.briefings() returns other {
-    mail_for(listener, one) == mail_for(listener, other)
-  }
-
-  if are_alike(a, b) and have_same_secrets_for(listener, a, b) {
-    keys_are_ignored(a, b)
-    same_clients(listener, a, b)
-  }
-}
-
 proof fn same_members_stay(a: [Member], b: [Member]) {
   require are_same_members(a, b)
 
-  claim are_same_members(connected(a), connected(b))
+  claim are_same_members(present(a), present(b))
 
   if a.size > 0 { same_members_stay(a[..a.size - 1], b[..b.size - 1]) }
 }
@@ -221,7 +209,7 @@ pub fn resuming_keeps_secrets(
 ) -> ProofOnly<Bool> fails nothing {
   proved require are_alike(a, b)
   proved require every at, member in a.members {
-    (member.key == keys.0) == (b.members[at].key == keys.1)
+    (member.key() == keys.0) == (b.members[at].key() == keys.1)
   }
 
   claim result
@@ -248,12 +236,33 @@ pub fn acting_keeps_secrets(
   claim result
 
   match action {
+    :appoint(name, temper) =>
+      appointing_keeps_secrets(edit a, edit b, visitor, name, temper, now, listener)
     :start => starting_keeps_secrets(edit a, edit b, visitor, now, listener)
     :rule(finding) => ruling_keeps_secrets(edit a, edit b, visitor, finding, now, listener)
     :call_clerk => clerk_keeps_secrets(edit a, edit b, visitor, now, listener)
     :show(page) => showing_keeps_secrets(edit a, edit b, visitor, page, now, listener)
     :say(remark) => saying_keeps_secrets(edit a, edit b, visitor, remark, now, listener)
   }
+}
+
+fn appointing_keeps_secrets(
+  edit a: Court,
+  edit b: Court,
+  visitor: VisitorId,
+  name: Name,
+  temper: Temper,
+  now: MonotonicTime,
+  listener: VisitorId,
+) -> ProofOnly<Bool> fails nothing {
+  proved require are_alike(a, b)
+  claim result
+
+  proof same_members_stay(a.members, b.members)
+  from_a = reply_to_act(edit a, visitor, :appoint(name, temper), now)
+  from_b = reply_to_act(edit b, visitor, :appoint(name, temper), now)
+  proof keys_are_ignored(a, b)
+  proof_only(gave_nothing_away(listener, a, from_a, b, from_b))
 }
 
 fn ruling_keeps_secrets(
@@ -395,7 +404,6 @@ fn starting_keeps_secrets(
   spec drew_other_games = from_a is :sent(_) and from_b is :sent(_) and not have_same_game(a, b)
   proof same_members_stay((old a).members, (old b).members)
   prove (from_a is :sent(_)) == (from_b is :sent(_))
-  proof same_briefings(listener, a, b)
   proof same_positions(listener, a, b)
   proof_only(drew_other_games or gave_nothing_away(listener, a, from_a, b, from_b))
 }
