@@ -47,6 +47,7 @@ pub type Court {
   session: Session? = none,
   turn_began: MonotonicTime,
 }
+  claim @members.size <= 5
   // No two members share a name, or a connection.
   claim @members.all_distinct(member => member.name)
   claim every at, member in @members {
@@ -122,34 +123,60 @@ spec fn present(members: [Member]) -> [Member] { members.filter(member => not me
 pub fn Court.join(edit self, visitor: VisitorId, name: Name) -> List<Letter> {
   require not @has_visitor(visitor)
 
-  // Nobody joins during a game. Otherwise there's room for five, under different names.
+  // Nobody joins during a game. Otherwise there's room for five people, under different names.
   spec here = present(old @members)
   claim fails
     == ((old self).is_playing()
-      or here.size >= 5
+      or (here.size >= 5 and not here.any(member => member.is_magistrate()))
       or here.any(member => member.name.equals_no_case_ascii(name)))
 
-  // The new seat's key is 16 bytes that were drawn for it.
+  // The new seat's key is 16 bytes that were drawn for it. Only a full bench loses a magistrate.
+  spec staying = match here.find_last_where(member => member.is_magistrate()) {
+    some(at) if here.size >= 5 => here.without(at)
+    else => here
+  }
+
   claim if succeeds {
     last Random.bytes(16) returned drawn
-      and @members == here + [Member { name, role: :person(codec.hex(drawn), visitor) }]
+      and @members == staying + [Member { name, role: :person(codec.hex(drawn), visitor) }]
   }
 
   @check_between_games()
   @release_empty_seats()
-  @check_has_room_for(name)
+  last_appointed = @members.find_last_where(member => member.is_magistrate())
+  if last_appointed is none { @check_not_full() }
+  @check_name_is_free(name)
+
+  var farewells = List<Letter>()
+  if @is_full() and last_appointed is some(at) { farewells = @step_down(at) }
   key = codec.hex(Random.bytes(16))
   @members.push(Member { name, role: :person(key, visitor) })
   ticket = "If you're cut off during a game, reconnect and type `resume {@name} {key}`."
-  [Letter { to: visitor, text: ticket }] + @welcome("Judge {name} joins the court of {@name}.")
+  farewells
+    + [Letter { to: visitor, text: ticket }]
+    + @welcome("Judge {name} joins the court of {@name}.")
 }
 
 fn Court.appoint(edit self, name: Name, temper: Temper) -> List<Letter> {
   @check_between_games()
   @release_empty_seats()
-  @check_has_room_for(name)
+  @check_not_full()
+  @check_name_is_free(name)
   @members.push(Member { name, role: :magistrate(temper) })
   @welcome("Judge {name} is appointed as a {temper.name} magistrate.")
+}
+
+fn Court.dismiss(edit self, name: Str) -> List<Letter> {
+  @check_between_games()
+  at = @members.find_where(
+    member => member.is_magistrate() and member.name.equals_no_case_ascii(name)
+  ) else fail Refused { reason: "No magistrate has that name." }
+  @step_down(at)
+}
+
+fn Court.step_down(edit self, at: Size) -> List<Letter> {
+  member = @members.remove(at)
+  @chatter("Judge {member.name} steps down. {@roll_call()}")
 }
 
 fn Court.check_between_games(self) {
@@ -158,8 +185,13 @@ fn Court.check_between_games(self) {
   }
 }
 
-fn Court.check_has_room_for(self, name: Name) {
-  if @members.size >= max_judges { fail Refused { reason: "That bench is full." } }
+fn Court.is_full(self) -> Bool { @members.size >= max_judges }
+
+fn Court.check_not_full(self) {
+  if @is_full() { fail Refused { reason: "That bench is full." } }
+}
+
+fn Court.check_name_is_free(self, name: Name) {
   if @members.any(member => member.name.equals_no_case_ascii(name)) {
     fail Refused { reason: "That court already has a judge of that name." }
   }
@@ -274,7 +306,7 @@ pub fn Court.act(
     spec may_take_turn = match action {
       :rule(_) => before.is_seated_as(visitor, earlier.game.sitting_judge().name)
       :call_clerk => now - before.turn_began >= 2m
-      :appoint(_, _) | :start | :show(_) | :say(_) => false
+      :appoint(_, _) | :dismiss(_) | :start | :show(_) | :say(_) => false
     }
 
     @took_no_persons_turn(after: before.turns_taken() + if may_take_turn { 1 } else { 0 })
@@ -294,6 +326,7 @@ pub fn Court.act(
   name = @members[@position_of(visitor)].name
   match action {
     :appoint(appointee, temper) => @appoint(appointee, temper)
+    :dismiss(appointee) => @dismiss(appointee)
     :start => @start(now)
     :rule(finding) => @rule(name, finding, now)
     :call_clerk => @call_clerk(now)

@@ -419,6 +419,59 @@ test "an appointment is refused as a join is" {
   })
 }
 
+test "anyone in the court can dismiss a magistrate, but only between games" {
+  with_server(() => {
+    _ = sit_alone()
+    for name in ["Ann", "Toad", "Owl!"] {
+      expect send("Ann", "dismiss {name}") == "Refused: No magistrate has that name.\n"
+    }
+
+    expect send("Ann", "dismiss") == "Refused: Type it as `dismiss NAME`.\n"
+    expect send("Ann", "dismiss MOLE")
+      == "Judge Mole steps down. On the bench: Ann, Owl (bold magistrate).\n"
+    expect send("Ann", "start").starts_with("Refused: A game takes at least 3 judges.")
+
+    _ = join("Bob")
+    expect send("Bob", "dismiss Owl") == "Judge Owl steps down. On the bench: Ann, Bob.\n"
+    _ = send("Bob", "appoint Owl\nstart")
+    for name in ["Owl", "Toad"] {
+      expect send("Bob", "dismiss {name}") == "Refused: That court is in the middle of a game.\n"
+    }
+  })
+}
+
+test "on a full bench, the magistrate appointed last makes room for a person with a new name" {
+  with_server(() => {
+    _ = sit_alone()
+    _ = send("Ann", "appoint Toad\nappoint Wren")
+    expect send("Bob", "join garden Wren").ends_with("already has a judge of that name.\n")
+    expect receive("Ann") == ""
+
+    _ = join("Bob")
+    staying = "Ann, Owl (bold magistrate), Mole (timid magistrate), Toad (bold magistrate)"
+    expect receive("Ann").lines() == [
+      "Judge Wren steps down. On the bench: {staying}.",
+      "Judge Bob joins the court of garden. On the bench: {staying}, Bob.",
+      "Type `start` when everyone is here.",
+    ]
+    _ = join("Cy")
+    expect receive("Ann").starts_with("Judge Toad steps down.")
+  })
+}
+
+test "when five people join and appoint at once, people get every seat" {
+  with_server(() => {
+    _ = sit_alone()
+    _ = simulate(only: [], () => tasks.map_index(5, i => {
+      send("judge{i}", "join garden judge{i}\nappoint stooge{i}")
+    }))
+
+    _ = receive("Ann")
+    bench = send("Ann", "bench")
+    expect bench.count(", judge") == 4 and not bench.contains("magistrate")
+  })
+}
+
 // The verdicts' authors and numbers, the dockets' turns and the scores' heading, in order.
 fn outline(heard: Str) -> List<Text> {
   var items = List<Text>()

@@ -22,6 +22,7 @@ pub type Page = docket | record | bench | clients
 // What a judge can do inside a court.
 pub type Action =
   | appoint(Name, Temper)
+  | dismiss(name: Text)
   | start
   | rule(Finding)
   | call_clerk
@@ -58,6 +59,8 @@ pub fn parse(line: [u8]) -> Command? fails Refused {
     ("appoint", _) => fail Refused {
       reason: "Type it as `appoint NAME`, `appoint NAME bold` or `appoint NAME timid`.",
     }
+    ("dismiss", [name]) => :act(:dismiss(name))
+    ("dismiss", _) => fail usage("dismiss NAME")
     ("clerk", []) => :act(:call_clerk)
     ("start", []) => :act(:start)
     ("rule" | "overturn", [letter, winner] | [letter, "for", winner]) => :act(:rule(Finding {

@@ -28,5 +28,8 @@ test "a malformed command is refused" {
 }
 
 test "no line makes the parser panic" (rest: List<u8>) {
-  _ = parse(concat([each("", "rule ", "rule a ", "join ", "appoint ", "say "), rest])) catch _ {}
+  _ = parse(concat([
+    each("", "rule ", "rule a ", "join ", "appoint ", "dismiss ", "say "),
+    rest,
+  ])) catch _ {}
 }

@@ -238,6 +238,7 @@ pub fn acting_keeps_secrets(
   match action {
     :appoint(name, temper) =>
       appointing_keeps_secrets(edit a, edit b, visitor, name, temper, now, listener)
+    :dismiss(name) => dismissing_keeps_secrets(edit a, edit b, visitor, name, now, listener)
     :start => starting_keeps_secrets(edit a, edit b, visitor, now, listener)
     :rule(finding) => ruling_keeps_secrets(edit a, edit b, visitor, finding, now, listener)
     :call_clerk => clerk_keeps_secrets(edit a, edit b, visitor, now, listener)
@@ -261,6 +262,23 @@ fn appointing_keeps_secrets(
   proof same_members_stay(a.members, b.members)
   from_a = reply_to_act(edit a, visitor, :appoint(name, temper), now)
   from_b = reply_to_act(edit b, visitor, :appoint(name, temper), now)
+  proof keys_are_ignored(a, b)
+  proof_only(gave_nothing_away(listener, a, from_a, b, from_b))
+}
+
+fn dismissing_keeps_secrets(
+  edit a: Court,
+  edit b: Court,
+  visitor: VisitorId,
+  name: Text,
+  now: MonotonicTime,
+  listener: VisitorId,
+) -> ProofOnly<Bool> fails nothing {
+  proved require are_alike(a, b)
+  claim result
+
+  from_a = reply_to_act(edit a, visitor, :dismiss(name), now)
+  from_b = reply_to_act(edit b, visitor, :dismiss(name), now)
   proof keys_are_ignored(a, b)
   proof_only(gave_nothing_away(listener, a, from_a, b, from_b))
 }
