@@ -27,6 +27,8 @@ type Move =
   | resume(as_player: Player)
   | leave
   | reconnect
+  | appoint(namesake: Player)
+  | dismiss(namesake: Player)
   | start
   | clerk
   | say
@@ -51,6 +53,8 @@ fn Courthouse.try_move(
         draft.disconnect(edit tx, id)
         id = draft.admit()
       }
+      :appoint(namesake) => draft.act(edit tx, id, :appoint("judge{namesake}", :bold))
+      :dismiss(namesake) => draft.act(edit tx, id, :dismiss("judge{namesake}"))
       :start => draft.act(edit tx, id, :start)
       :clerk => draft.act(edit tx, id, :call_clerk)
       :say => draft.act(edit tx, id, :say("honk".repeat(127)))
@@ -89,10 +93,14 @@ fn Players.play(edit self, edit house: Courthouse, moves: [(Player, Move)]) {
 
 test "however judges come and go, nothing panics, and nothing is left an hour after they've gone" (
   moves: List<(Player, Move)>,
+  has_magistrate: Bool,
+  is_playing: Bool,
 ) {
   var house = Courthouse {}
   var players = Players(edit house)
-  players.play(edit house, [(0, :join), (1, :join), (2, :join), (0, :start)])
+  players.play(edit house, [(0, :join), (1, :join), (2, :join)])
+  if has_magistrate { players.play(edit house, [(0, :appoint(3))]) }
+  if is_playing { players.play(edit house, [(0, :start)]) }
   players.play(edit house, moves)
 
   var tx = Tx.for_test()
@@ -121,6 +129,26 @@ test "nothing that the others do over and over in an instant cuts off a judge wh
   }
 
   expect not house.take_outbox(victim).is_last
+}
+
+test "a judge who is behind misses appointments and dismissals" {
+  var house = Courthouse {}, tx = Tx.for_test()
+  var players = Players(edit house)
+  laggard = house.admit()
+  house.join(edit tx, laggard, "garden", "laggard")
+  house.act(edit tx, laggard, :appoint("Owl", :timid))
+  house.tell(edit tx, laggard, "x".repeat(32 << 10))
+  players.play(edit house, [
+    (0, :join),
+    (0, :appoint(2)),
+    (0, :appoint(3)),
+    (1, :join),
+    (1, :dismiss(2)),
+  ])
+
+  expect house.take_outbox(players.ids[0]).text.count(" steps down.") == 2
+  expect house.take_outbox(laggard).text
+    .ends_with("x\nYou're behind, and have missed some remarks, comings or goings.\n")
 }
 
 test "a judge who is behind misses chatter but none of the game, until they're 64 KB behind" {

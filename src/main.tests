@@ -517,6 +517,73 @@ test "one person plays whole games, and gets the verdicts in order and then one 
   })
 }
 
+test "a magistrate rules straight after the clerk" {
+  with_server(() => {
+    _ = join("Ann")
+    _ = send("Bob", "join garden Bob\nappoint Owl")
+    while not send("Ann", "start").contains("order: Bob, Owl, Ann.") {
+      play_out(["Ann", "Bob"])
+      _ = receive("Bob")
+    }
+
+    var heard = ""
+    if each(true, false) {
+      _ = send("Bob", "leave")
+      heard = receive("Ann")
+      expect heard.starts_with("Judge Bob has left.\n")
+    } else {
+      wait(2m)
+      heard = send("Ann", "clerk")
+    }
+
+    expect outline(heard)
+      == ["The clerk, sitting in for Judge Bob,", "#1", "Judge Owl", "#2", "Turn 3 of 18"]
+    expect send("Ann", "clerk") == "Refused: Judge Ann may think for another 120 seconds.\n"
+  })
+}
+
+test "a game whose only person is cut off waits an hour at their turn" {
+  with_server(() => {
+    ticket = sit_alone()
+    _ = send("Ann", "start")
+    docket = send("Ann", "docket")
+    close("Ann")
+    wait(1s)
+    if each(true, false) {
+      wait(59m, jumps: 10)
+      expect send("Ann", ticket).ends_with("Judge Ann is back.\n{docket}")
+    } else {
+      wait(62m, jumps: 10)
+      expect send_last("Ann", ticket).ends_with("No seat is being kept for that key.\n")
+    }
+  })
+}
+
+test "magistrates don't keep a court open" {
+  with_server(() => {
+    _ = sit_alone()
+    _ = send("Ann", each("start\nleave", "leave", "quit"))
+    expect join("Cy").contains("On the bench: Cy.\n")
+    expect send("Cy", "record").starts_with("Refused: No game")
+  })
+}
+
+test "after a game, an appointment ends a kept seat as a join does, and a dismissal doesn't" {
+  with_server(() => {
+    _ = sit_alone()
+    _ = send("Bo", "join garden Bo\nappoint Toad\nstart")
+    close("Ann")
+    while not send("Bo", "clerk").contains("The court rises") { wait(2m) }
+
+    expect send("Bo", "appoint Owl").ends_with("already has a judge of that name.\n")
+    if each(true, false) {
+      expect send("Bo", "dismiss Toad").contains("On the bench: Ann (away), Owl")
+    }
+
+    expect send("Bo", "appoint Wren").contains("On the bench: Owl")
+  })
+}
+
 // ## Secrets
 
 // All that each connection has been sent.
@@ -595,6 +662,20 @@ test "through leaving, resuming and a second game, nobody hears another's client
           (connection, text) => connection == owner or not text.contains(key)
         )
       }
+    }
+  })
+}
+
+test "with magistrates, nobody hears another's clients or key either" {
+  with_server(() => {
+    var transcripts = Transcripts {}
+    transcripts.send("Cy", "join garden Cy\nappoint A\nappoint B\nappoint C timid\nappoint D")
+    transcripts.send("Bo", "join garden Bo\ndismiss A\nappoint E\nstart")
+    transcripts.play_out(["Cy", "Bo"])
+    transcripts.expect_own_clients([("Bo", "Bo"), ("Cy", "Cy")])
+    for (owner, other) in [("Bo", "Cy"), ("Cy", "Bo")] {
+      key = between(transcripts.heard[owner], "resume garden ", "`")
+      expect not transcripts.heard[other].contains(key)
     }
   })
 }
