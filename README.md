@@ -1,13 +1,20 @@
 # The Court of Reversals
 
-A TCP server for a game of three to five players. Judges rule on silly cases for secret clients, bound by earlier decisions until someone pays to overturn them.
+A TCP server for a game of one to five players. Judges rule on silly cases for secret clients, bound by earlier decisions until someone pays to overturn them.
 
     stet build
     tmp/main --listen 127.0.0.1:7777
 
-To let other machines in, listen on `0.0.0.0:7777`. Nothing is encrypted or saved, and anyone who knows a court's name can join it between games.
+To let other machines in, listen on `0.0.0.0:7777`. Nothing is encrypted or saved, and anyone who knows a court's name can join it between games. Strangers who can reach the server can also close a deserted game, one whose people are all cut off, by deserting 1,000 games of their own.
 
 Each player connects with a line-by-line client, such as `nc 127.0.0.1 7777`, and joins the same court under a name of their own, as in `join garden Ann`. When everyone is there, one of them types `start`.
+
+A game takes three to five judges. To play alone or with one friend, fill the bench with magistrates, which are judges that the server plays:
+
+    join garden Ann
+    appoint Owl
+    appoint Mole timid
+    start
 
 ## How to play
 Two villagers are secretly your clients. At the end, you score a point for each ruling that one of them won, whoever made it, **if it still stands**. Unspent reputation breaks a tie.
@@ -27,9 +34,17 @@ A standing ruling binds any case that's at least as strong for the same side: on
 
 You start with 2 reputation, and earn 1 each time you follow precedent. Overturning costs 1 for each ruling in the way. When a ruling falls, those that it had overturned stand again, unless a standing ruling contradicts them.
 
+A magistrate has secret clients and reputation as you do, and rules as soon as its turn comes. It picks the ruling that leaves it the greatest lead, after all that would fall or be revived:
+
+    its clients' standing wins × (number of judges in the game − 1) − all other villagers' standing wins
+
+Ties go to the most reputation, then the earliest letter, then the plaintiff. A bold one weighs every overturning that it can afford, and a timid one never overturns.
+
 | Command | What it does |
 |-|-|
 | `join COURT NAME` | Takes a seat in a court, which opens if it's new |
+| `appoint NAME`, `appoint NAME bold`, `appoint NAME timid` | Between games, adds a magistrate, which is bold unless you say. On a full bench, the latest makes room for a person who joins |
+| `dismiss NAME` | Between games, has a magistrate step down |
 | `start` | Begins a game, or another one |
 | `rule A Edith` | Decides case A for Edith. `plaintiff` and `defendant` work too |
 | `overturn A Dunstan` | The same, and pays to overturn the precedents in the way |

@@ -7,6 +7,9 @@ pub const greeting = """
 
 pub const commands = """
   join COURT NAME      take a seat in a court, which opens if it's new
+  appoint NAME         between games, add a magistrate, a judge that the server plays
+  appoint NAME timid   the same, but it never overturns; otherwise it's bold
+  dismiss NAME         between games, have a magistrate step down
   start                begin a game, with 3 to 5 judges
   rule A Agnes         on your turn, decide case A for Agnes
   overturn A Agnes     the same, and pay to overturn the precedents in the way
@@ -43,4 +46,9 @@ pub const rules = """
   You start with 2 reputation, and earn 1 each time you follow precedent. To rule against
   precedent, you must overturn every ruling in the way, at 1 reputation each. When a ruling
   falls, those that it had overturned stand again, unless a standing ruling contradicts them.
+
+  A magistrate is a judge that the server plays, with secret clients of its own. It picks the
+  ruling that leaves it the greatest lead: its clients' standing wins times the number of other
+  judges, less all other villagers' standing wins. Ties go to the most reputation, then the
+  earliest letter, then the plaintiff. A bold one may pay to overturn, and a timid one never does.
   """

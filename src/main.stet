@@ -1,6 +1,6 @@
 // court --listen HOST:PORT
 //
-// The Court of Reversals, a game for three to five players who connect with a line-by-line client.
+// The Court of Reversals, a game for one to five players who connect with a line-by-line client.
 
 import cli
 import net

@@ -382,6 +382,14 @@ fn sit_alone() -> Text {
   ticket
 }
 
+test "help and the rules tell of magistrates" {
+  with_server(() => {
+    help = send("Ann", "help")
+    expect help.contains("\nappoint NAME ") and help.contains("\ndismiss NAME ")
+    expect send("Ann", "rules").contains("ruling that leaves it the greatest lead")
+  })
+}
+
 test "an appointment is announced as a join is, without a key" {
   with_server(() => {
     _ = join("Ann")
