@@ -6,6 +6,7 @@ contradictions by trying every possible case. The test runner sets PROGRAM and P
 """
 import collections
 import concurrent.futures
+import copy
 import dataclasses
 import functools
 import itertools
@@ -180,6 +181,119 @@ def play(number):
     return seen, (tuple(each.name for each in order), tuple(each.clients for each in order))
 
 
+def cases_on_docket(text):
+    """Returns each case's parties and facts."""
+    pattern = r"[ABC]\. .*\n +for (\w+): +(.*)\n +for (\w+): +(.*)"
+    return [
+        ((plaintiff, defendant), (frozenset(pro.split(" + ")), frozenset(con.split(" + "))))
+        for plaintiff, pro, defendant, con in re.findall(pattern, text)
+    ]
+
+
+def verdicts_in(text):
+    """Yields each verdict's judge, case and winning side. The clerk's judge is empty."""
+    pattern = r"(?m)^(?:Judge (\w+)|The clerk.*) finds for (\w+).*\n.* (\w+) v\. (\w+): (.*)"
+    for judge, winner, *parties, reason in re.findall(pattern, text):
+        side = parties.index(winner)
+        facts = [frozenset(part.split(" + ")) for part in reason.split(" outweighs ")]
+        yield judge, (tuple(parties), (facts[side], facts[1 - side])), side
+
+
+@dataclasses.dataclass
+class Magistrate:
+    is_bold: bool
+    clients: tuple
+    rivals: int
+    reputation: int = 2
+
+    def weigh(self, referee, case, side):
+        """Returns the lead and reputation that a ruling leaves, or () if it can't be made."""
+        parties, facts = case
+        cost = len(referee.against(facts, side))
+        if cost > (self.reputation if self.is_bold else 0):
+            return ()
+        after = copy.deepcopy(referee)
+        after.enter(Ruling(facts, side, parties[side]))
+        wins = [each.winner for each in after.rulings.values() if each.stands]
+        lead = sum(self.rivals if winner in self.clients else -1 for winner in wins)
+        return lead, self.reputation - cost + bool(referee.against(facts, 1 - side))
+
+
+def explains(queue, turns, next_docket):
+    """Whether the turns would have gone as they did if the cases had come in this order."""
+    for judge, case, side, worth in turns:
+        options = list(itertools.product(queue[:3] if judge else queue[:1], (0, 1)))
+        if (case, side) not in ([max(options, key=worth.get)] if worth else options):
+            return False
+        queue.remove(case)
+    return queue == next_docket
+
+
+def check_magistrates(replies, magistrates, seen):
+    """No docket is shown on a magistrate's turn, so this tries each that it could have had."""
+    referee, docket = Referee(), []
+    for reply in replies:
+        verdicts, next_docket, turns = list(verdicts_in(reply)), cases_on_docket(reply), []
+        cases = [case for _, case, _ in verdicts] + next_docket
+        for judge, case, side in verdicts:
+            worth = {}
+            if magistrate := magistrates.get(judge):
+                for option in itertools.product(cases, (0, 1)):
+                    worth[option] = magistrate.weigh(referee, *option)
+                _, magistrate.reputation = worth[case, side]
+                seen["overturned by magistrates"] += len(referee.against(case[1], side))
+            referee.enter(Ruling(case[1], side, case[0][side]))
+            turns.append((judge, case, side, worth))
+        arrivals = (collections.Counter(cases) - collections.Counter(docket)).elements()
+        orders = itertools.permutations(arrivals)
+        assert any(explains(docket + list(order), turns, next_docket) for order in orders), replies
+        docket = next_docket
+    return referee
+
+
+def play_with_magistrates(number):
+    """Ann plays to the end. In every other game Bob starts too, and leaves at once."""
+    dice, seen = random.Random(number), collections.Counter()
+    size, has_bob = 3 + number % 3, number % 2
+    tempers = {f"magistrate{n:06}": dice.choice(["bold", "timid"]) for n in range(size - 1 - has_bob)}
+    ann = Player("Ann")
+    ann.send(f"join annex{number} Ann")
+    for name, temper in tempers.items():
+        ann.send(f"appoint {name} {temper}")
+        ann.read_through(f"Judge {name} is appointed")
+    if has_bob:
+        bob = Player("Bob")
+        bob.send(f"join annex{number} Bob\nstart\nleave")
+        bob.read_through("You have left")
+    else:
+        ann.send("start")
+
+    heard = ""
+    while "play again" not in heard:
+        first, second = dice.sample(["plaintiff", "defendant"], 2)
+        ann.send(f"overturn A {first}\nrule A {second}\nsay done")
+        heard += ann.read_through("says: done")
+
+    pattern = r"Judge (\w+): (\d+) points? from (\w+) .* and (\w+) .*, reputation (\d+)"
+    scores = {
+        name: (int(points), tuple(clients), int(reputation))
+        for name, points, *clients, reputation in re.findall(pattern, heard)
+    }
+    magistrates = {
+        name: Magistrate(temper == "bold", clients=scores[name][1], rivals=size - 1)
+        for name, temper in tempers.items()
+    }
+
+    # Each reply ends with a docket, or with the scores.
+    replies = re.findall(r"(?s).*?\n=== .*?(?:\n\n|$)", heard)
+    referee = check_magistrates(replies, magistrates, seen)
+    assert len(scores) == size and len(referee.rulings) == 6 * size, heard
+    for name, each in magistrates.items():
+        assert heard.count(f"\nJudge {name} finds") == 6, heard
+        assert scores[name] == (referee.points(each.clients), each.clients, each.reputation), heard
+    return seen
+
+
 server = subprocess.Popen(
     [os.environ["PROGRAM"], "--listen", f"127.0.0.1:{PORT}"], stdout=subprocess.PIPE
 )
@@ -187,9 +301,11 @@ try:
     assert server.stdout.readline().startswith(b"listening on")
     with concurrent.futures.ThreadPoolExecutor(GAMES) as pool:
         counts, deals = zip(*pool.map(play, range(GAMES)))
+        counts += tuple(pool.map(play_with_magistrates, range(GAMES)))
     seen = sum(counts, collections.Counter())
     print(dict(seen))
     assert seen["refusals"] and seen["overturned"] and seen["revived"]
+    assert seen["overturned by magistrates"]
 
     # Five judges have 120 orders and 113,400 deals of clients, so few of their 20 games should match.
     orders, clients = zip(*(deal for deal in deals if len(deal[0]) == 5))
