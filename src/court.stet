@@ -109,10 +109,21 @@ fn Court.names(self) -> List<Text> {
 }
 
 fn Court.people(self) -> List<Text> {
+  claim every name: Text {
+    result.has(name)
+      == any member in @members { member.name == name and member.role is :person(_, _) }
+  }
+
   @members.filter_map(member => if member.is_magistrate() { none } else { "{member.name}" })
 }
 
 fn Court.magistrates(self) -> List<Magistrate> {
+  claim every each: Magistrate {
+    result.has(each) == any member in @members {
+      member.name == each.name and member.role == :magistrate(each.temper)
+    }
+  }
+
   @members.filter_map(member => Magistrate { name: member.name, temper: try member.temper() })
 }
 
@@ -158,6 +169,16 @@ pub fn Court.join(edit self, visitor: VisitorId, name: Name) -> List<Letter> {
 }
 
 fn Court.appoint(edit self, name: Name, temper: Temper) -> List<Letter> {
+  spec here = present(old @members)
+  claim fails
+    == ((old self).is_playing()
+      or here.size >= 5
+      or here.any(member => member.name.equals_no_case_ascii(name)))
+
+  claim if succeeds {
+    @members == here + [Member { name, role: :magistrate(temper) }]
+  }
+
   @check_between_games()
   @release_empty_seats()
   @check_not_full()
@@ -167,6 +188,10 @@ fn Court.appoint(edit self, name: Name, temper: Temper) -> List<Letter> {
 }
 
 fn Court.dismiss(edit self, name: Str) -> List<Letter> {
+  // Nobody is dismissed during a game, and no person ever is.
+  claim if (old self).is_playing() { fails }
+  claim every member in old @members { member.is_magistrate() or @members.has(member) }
+
   @check_between_games()
   at = @members.find_where(
     member => member.is_magistrate() and member.name.equals_no_case_ascii(name)
@@ -367,11 +392,14 @@ fn Court.start(edit self, now: MonotonicTime) -> List<Letter> {
       and names == @names()
       and @session is some(latest)
       and latest.continues(dealt)
+      and identical(latest.last_run.from, dealt.game)
       and @took_no_persons_turn(after: 0)
   }
 
   claim if succeeds {
-    last Session.play_on returned verdicts and result == @opening_letters(verdicts)
+    @has_played_on()
+      and @session is some(latest)
+      and result == @opening_letters(latest.last_run.verdicts)
   }
 
   if @is_playing() { fail Refused { reason: "The game has already started." } }
@@ -386,6 +414,19 @@ fn Court.start(edit self, now: MonotonicTime) -> List<Letter> {
 }
 
 fn Court.opening_letters(self, verdicts: [Text]) -> List<Letter> {
+  claim every visitor: VisitorId {
+    spec mail = mail_for(visitor, result)
+
+    if @name_of(visitor) is some(name) and @session is some(latest) {
+      mail == [
+        Letter { to: visitor, text: bulletin(latest.briefing(name), verdicts) },
+        Letter { to: visitor, text: latest.position(name) },
+      ]
+    } else {
+      mail.is_empty()
+    }
+  }
+
   latest = @session else panic("a game has started")
   @tell_each(:business, name => bulletin(latest.briefing(name), verdicts)) + @positions()
 }
@@ -427,8 +468,10 @@ fn Court.call_next_case(edit self, news: Str, now: MonotonicTime) -> List<Letter
     and @session is some(later)
     and later.continues(earlier)
     and later.game.had_only_others(earlier.game.hearings.size, @people())
+    and identical(later.last_run.from, earlier.game)
+    and result == @next_case_letters(news, later.last_run.verdicts)
 
-  claim last Session.play_on returned verdicts and result == @next_case_letters(news, verdicts)
+  claim @has_played_on() and not @is_servers_turn()
 
   verdicts = @play_on(now)
   @next_case_letters(news, verdicts)
@@ -436,11 +479,25 @@ fn Court.call_next_case(edit self, news: Str, now: MonotonicTime) -> List<Letter
 
 // Has the magistrates and the clerk rule until a person's turn begins. Returns the verdicts.
 fn Court.play_on(edit self, now: MonotonicTime) -> List<Text> {
+  claim identical(self, Court { ..old self, session: @session, turn_began: now })
+  claim @has_played_on() and not @is_servers_turn()
+  claim before Session.play_on(_, people, magistrates) {
+    people == (old self).people() and magistrates == (old self).magistrates()
+  }
+
   people = @people()
   magistrates = @magistrates()
   @turn_began = now
   edit latest = @session else panic("a game has started")
   latest.play_on(people, magistrates)
+}
+
+// The game is as the server's latest turns left it, in which only magistrates had any choice.
+spec fn Court.has_played_on(self) -> Bool {
+  @session is some(latest)
+    and latest.follows_from_last_run(@people())
+    and (@members.any(member => member.is_magistrate())
+      or every choice in latest.last_run.choices { choice is none })
 }
 
 fn Court.next_case_letters(self, news: Str, verdicts: [Text]) -> List<Letter> {

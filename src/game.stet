@@ -85,8 +85,18 @@ pub fn Game.docket(self) -> [Case] {
   @pending.first_items(docket_size)
 }
 
+// For claims: all that a judge can see is the same in both.
+pub spec fn Game.looks_like(self, other: Game) -> Bool {
+  @judges == other.judges
+    and identical(@record, other.record)
+    and identical(@hearings, other.hearings)
+    and identical(@docket(), other.docket())
+}
+
 // The game without the cases that have yet to reach the docket, which no judge can see.
 pub fn Game.as_seen(self) -> Game {
+  claim result.looks_like(self) and identical(result.pending, @docket())
+
   Game { judges: @judges, record: @record, hearings: @hearings, pending: copy @docket() }
 }
 

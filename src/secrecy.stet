@@ -4,6 +4,9 @@
 // They then still differ only in their secrets, so the proofs apply again to whatever comes next.
 // A listener is sent the same by both, provided that the secrets of their own seat are the same.
 //
+// The exception is a magistrate that chooses differently in the two. It only can if its own clients
+// differ (`magistrates_never_cheat`).
+//
 // There's a proof for each `pub` method that returns letters, so add one along with a new method.
 part of court
 
@@ -27,10 +30,24 @@ spec fn are_same_members(a: [Member], b: [Member]) -> Bool {
 
 spec fn have_same_game(a: Court, b: Court) -> Bool {
   match (a.session, b.session) {
-    (some(one), some(other)) => identical(one.game, other.game)
+    (some(one), some(other)) =>
+      identical(one.game, other.game) and identical(one.last_run, other.last_run)
     (none, none) => true
     else => false
   }
+}
+
+spec fn magistrate_chose_otherwise(a: Court, b: Court) -> Bool {
+  a.members.any(member => member.is_magistrate())
+    and a.session is some(one)
+    and b.session is some(other)
+    and not one.last_run.chose_like(other.last_run)
+}
+
+spec fn played_on_from_same_game(a: Court, b: Court) -> Bool {
+  a.session is some(one)
+    and b.session is some(other)
+    and identical(one.last_run.from, other.last_run.from)
 }
 
 // The listener's own key and clients are the same in both. After a game, all the clients count.
@@ -51,7 +68,7 @@ spec fn have_same_secrets_for(listener: VisitorId, a: Court, b: Court) -> Bool {
 proof fn keys_are_ignored(a: Court, b: Court) {
   require are_same_members(a.members, b.members)
 
-  claim a.names() == b.names()
+  claim a.names() == b.names() and a.people() == b.people()
   claim a.roll_call() == b.roll_call()
   claim every visitor: VisitorId { a.name_of(visitor) == b.name_of(visitor) }
 }
@@ -78,17 +95,33 @@ proof fn same_position(listener: VisitorId, a: Court, b: Court) {
   }
 }
 
-proof fn same_positions(listener: VisitorId, a: Court, b: Court) {
+proof fn same_opening(listener: VisitorId, a: Court, b: Court) {
   claim if are_alike(a, b)
       and have_same_secrets_for(listener, a, b)
-      and a.positions() returns one
-      and b.positions() returns other {
+      and a.session is some(latest)
+      and a.opening_letters(latest.last_run.verdicts) returns one
+      and b.opening_letters(latest.last_run.verdicts) returns other {
     mail_for(listener, one) == mail_for(listener, other)
   }
 
   if are_alike(a, b) and have_same_secrets_for(listener, a, b) {
     keys_are_ignored(a, b)
     same_clients(listener, a, b)
+  }
+}
+
+proof fn same_run(a: Court, b: Court) {
+  require are_same_members(a.members, b.members)
+
+  spec is_comparable = a.has_played_on() and b.has_played_on() and played_on_from_same_game(a, b)
+  claim if is_comparable { magistrate_chose_otherwise(a, b) or have_same_game(a, b) }
+
+  keys_are_ignored(a, b)
+  if is_comparable
+      and not magistrate_chose_otherwise(a, b)
+      and a.session is some(one)
+      and b.session is some(other) {
+    session.only_choices_show(one, other, a.people())
   }
 }
 
@@ -138,6 +171,18 @@ spec fn gave_nothing_away(
   }
 }
 
+// The same, for a call in which magistrates may rule.
+spec fn gave_only_choices_away(
+  listener: VisitorId,
+  a: Court,
+  from_a: Reply,
+  b: Court,
+  from_b: Reply,
+) -> Bool {
+  (from_a is :sent(_) and from_b is :sent(_) and magistrate_chose_otherwise(a, b))
+    or gave_nothing_away(listener, a, from_a, b, from_b)
+}
+
 // Each court draws a key of its own.
 pub fn joining_keeps_secrets(
   edit a: Court,
@@ -173,14 +218,18 @@ pub fn leaving_keeps_secrets(
   from_b: Reply = :sent(b.leave(visitor, now))
   prove are_same_members(a.members, b.members)
   proof keys_are_ignored(a, b)
-  prove are_alike(a, b)
+  proof same_run(a, b)
+  prove magistrate_chose_otherwise(a, b) or are_alike(a, b)
   proof same_position(listener, a, b)
   spec one = from_a.mail_for(listener)
   spec other = from_b.mail_for(listener)
   prove one.size == other.size and one.size <= 2
-  prove if one.size > 0 { one[0] == other[0] }
-  prove if one.size > 1 and have_same_secrets_for(listener, a, b) { one[1] == other[1] }
-  proof_only(gave_nothing_away(listener, a, from_a, b, from_b))
+  prove if one.size > 0 and are_alike(a, b) { one[0] == other[0] }
+  prove if one.size > 1 and are_alike(a, b) and have_same_secrets_for(listener, a, b) {
+    one[1] == other[1]
+  }
+
+  proof_only(gave_only_choices_away(listener, a, from_a, b, from_b))
 }
 
 pub fn disconnecting_keeps_secrets(
@@ -196,7 +245,7 @@ pub fn disconnecting_keeps_secrets(
   from_a: Reply = :sent(a.disconnect(visitor, now))
   from_b: Reply = :sent(b.disconnect(visitor, now))
   proof keys_are_ignored(a, b)
-  proof_only(gave_nothing_away(listener, a, from_a, b, from_b))
+  proof_only(gave_only_choices_away(listener, a, from_a, b, from_b))
 }
 
 // The visitor gives each court its key to the same seat, or gives both a wrong one.
@@ -303,12 +352,13 @@ fn ruling_keeps_secrets(
   prove (from_a is :sent(_)) == (from_b is :sent(_))
   prove are_same_members(a.members, b.members)
   proof keys_are_ignored(a, b)
-  prove are_alike(a, b)
+  proof same_run(a, b)
+  prove magistrate_chose_otherwise(a, b) or are_alike(a, b)
   proof same_position(listener, a, b)
   spec one = from_a.mail_for(listener)
   spec other = from_b.mail_for(listener)
   prove one.size == other.size and one.size <= 2
-  prove if one.size > 0 { one[0] == other[0] }
+  prove if one.size > 0 and are_alike(a, b) { one[0] == other[0] }
   prove if one.size > 1 {
     a.name_of(listener) is some(name)
       and a.session is some(latest)
@@ -321,8 +371,11 @@ fn ruling_keeps_secrets(
       and other[1].text == latest.position(name)
   }
 
-  prove if one.size > 1 and have_same_secrets_for(listener, a, b) { one[1] == other[1] }
-  proof_only(gave_nothing_away(listener, a, from_a, b, from_b))
+  prove if one.size > 1 and are_alike(a, b) and have_same_secrets_for(listener, a, b) {
+    one[1] == other[1]
+  }
+
+  proof_only(gave_only_choices_away(listener, a, from_a, b, from_b))
 }
 
 fn clerk_keeps_secrets(
@@ -341,14 +394,18 @@ fn clerk_keeps_secrets(
   prove (from_a is :sent(_)) == (from_b is :sent(_))
   prove if from_a is :refused(one) and from_b is :refused(other) { one == other }
   proof keys_are_ignored(a, b)
-  prove are_alike(a, b)
+  proof same_run(a, b)
+  prove magistrate_chose_otherwise(a, b) or are_alike(a, b)
   proof same_position(listener, a, b)
   spec one = from_a.mail_for(listener)
   spec other = from_b.mail_for(listener)
   prove one.size == other.size and one.size <= 2
-  prove if one.size > 0 { one[0] == other[0] }
-  prove if one.size > 1 and have_same_secrets_for(listener, a, b) { one[1] == other[1] }
-  proof_only(gave_nothing_away(listener, a, from_a, b, from_b))
+  prove if one.size > 0 and are_alike(a, b) { one[0] == other[0] }
+  prove if one.size > 1 and are_alike(a, b) and have_same_secrets_for(listener, a, b) {
+    one[1] == other[1]
+  }
+
+  proof_only(gave_only_choices_away(listener, a, from_a, b, from_b))
 }
 
 fn showing_keeps_secrets(
@@ -419,9 +476,11 @@ fn starting_keeps_secrets(
 
   from_a = reply_to_act(edit a, visitor, :start, now)
   from_b = reply_to_act(edit b, visitor, :start, now)
-  spec drew_other_games = from_a is :sent(_) and from_b is :sent(_) and not have_same_game(a, b)
+  spec drew_other_games =
+    from_a is :sent(_) and from_b is :sent(_) and not played_on_from_same_game(a, b)
   proof same_members_stay((old a).members, (old b).members)
   prove (from_a is :sent(_)) == (from_b is :sent(_))
-  proof same_positions(listener, a, b)
-  proof_only(drew_other_games or gave_nothing_away(listener, a, from_a, b, from_b))
+  proof same_run(a, b)
+  proof same_opening(listener, a, b)
+  proof_only(drew_other_games or gave_only_choices_away(listener, a, from_a, b, from_b))
 }

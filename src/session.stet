@@ -1,5 +1,7 @@
 // A game together with its secrets, as the judges see it. A method that takes a judge's name
 // returns text for that judge alone, except that a verdict is for everyone.
+part replay
+
 import random
 import ./cases { Case }
 import ./clients { Clients }
@@ -13,7 +15,11 @@ import ./wording
 // With two clients for each judge, this makes six turns each.
 const suits_per_villager = 3
 
-pub type Session { pub readonly game: Game, clients: Clients }
+pub type Session {
+  pub readonly game: Game,
+  clients: Clients,
+  pub readonly last_run: ProofOnly<Run>,
+}
   // A name stands for one seat.
   claim @game.judges.all_distinct(judge => judge.name)
   claim every method { @continues(old self) }
@@ -33,7 +39,12 @@ pub fn Session.deal(names: [Text], public_seed: u64, secret_seed: u64) -> Sessio
   var public = random.new(public_seed), secret = random.new(secret_seed), order = copy names
   public.shuffle(edit order)
   dealt = cases.deal(edit public, clients.cast_for(names.size), suits_per_villager)
-  Session { game: Game(order, dealt), clients: clients.deal(edit secret, names.size) }
+  game = Game(order, dealt)
+  Session {
+    game,
+    clients: clients.deal(edit secret, names.size),
+    last_run: proof_only(Run { from: game }),
+  }
 }
 
 // The order of turns and the cases come from one seed alone, and the clients from the other.
@@ -201,23 +212,85 @@ pub fn Session.play_on(edit self, people: [Text], magistrates: [Magistrate]) -> 
   claim @game.had_only_others(old @game.hearings.size, people)
   claim not @game.waits_for_other(people)
 
-  var verdicts = List<Text>()
-  while @game.waits_for_other(people) {
-    choice = @magistrates_choice(magistrates)
-    verdicts.push(server_rules(edit @game, choice))
+  // **Own turns.** A magistrate chooses on each of its turns, and on no other.
+  claim before server_rules(game, choice) {
+    (choice is not none) == magistrates.any(each => each.name == game.sitting_judge().name)
   }
 
+  // What's entered is what it chose for that game, with its own temper and its own clients.
+  claim before server_rules(game, choice) {
+    if choice is some(decision) {
+      last magistrate.choose(seen, temper, own) returned chosen
+        and chosen == decision
+        and identical(seen, game)
+        and magistrates.has(Magistrate { name: game.sitting_judge().name, temper })
+        and own == (old @clients).of(game.turn())
+    }
+  }
+
+  // **Secrecy.** The game and the verdicts follow from the choices, with no more use of clients.
+  claim identical(@last_run.from, old @game) and @last_run.verdicts == result
+  claim @follows_from_last_run(people)
+  claim if magistrates.is_empty() {
+    every choice in @last_run.choices { choice is none }
+  }
+
+  var verdicts = List<Text>()
+  spec var choices: List<Decision?> = []
+  while @game.waits_for_other(people) {
+    invariant choices.size == verdicts.size
+    invariant identical(replayed(old @game, people, choices, verdicts), some(@game))
+    invariant if magistrates.is_empty() {
+      every each in choices { each is none }
+    }
+
+    choice = @magistrates_choice(magistrates)
+    verdicts.push(server_rules(edit @game, choice))
+    spec choices += [choice]
+  }
+
+  @last_run = proof_only(Run { from: old @game, choices, verdicts })
   verdicts
 }
 
 // This is none unless the sitting judge is a magistrate.
 fn Session.magistrates_choice(self, magistrates: [Magistrate]) -> Decision? {
+  claim (result is not none) == magistrates.any(each => each.name == @game.sitting_judge().name)
+  claim if result is some(decision) { magistrate.is_allowed(@game, decision) }
+
   sitting = try magistrates.first_where(each => each.name == @game.sitting_judge().name)
   magistrate.choose(@game, sitting.temper, @clients.of(@game.turn()))
 }
 
+// **Fair play.** A magistrate's choice depends on its temper, its own clients and what every judge
+// can see, and on nothing else.
+pub proof fn magistrates_never_cheat(a: Session, b: Session, magistrates: [Magistrate]) {
+  require a.game.looks_like(b.game) and not a.game.is_over()
+  require a.clients.agrees_at(a.game.turn(), b.clients)
+
+  claim if a.magistrates_choice(magistrates) returns one
+      and b.magistrates_choice(magistrates) returns other {
+    one == other
+  }
+}
+
 // Enters a magistrate's choice, or with none, the clerk's ruling.
 fn server_rules(edit game: Game, choice: Decision?) -> Text {
+  proved require if choice is some(decision) { magistrate.is_allowed(game, decision) }
+
+  // A magistrate's ruling goes the way of a person's, and is never refused.
+  claim before Game.decide(_, seat, decision) { seat == (old game).turn() and choice == decision }
+  claim Game.decide never failed _
+  claim if choice is none {
+    Game.decide never called
+  } else {
+    Game.decide_by_clerk never called
+      and last Game.decide returned outcome
+      and result == verdict_by((old game).sitting_judge().name, game, outcome)
+  }
+
+  claim game.hearings.size == old game.hearings.size + 1 and game.continues(old game)
+
   decision = choice else return clerk_rules(edit game)
   name = game.sitting_judge().name
   outcome = game.decide(game.turn(), decision) catch _ { panic("the choice was tried on a copy") }
