@@ -94,6 +94,8 @@ pub fn Court.new(name: Name, now: MonotonicTime) -> Court { Court { name, turn_b
 
 pub fn Court.has_people(self) -> Bool { @members.any(member => not member.is_magistrate()) }
 
+fn Court.has_magistrates(self) -> Bool { @members.any(member => member.is_magistrate()) }
+
 pub fn Court.is_deserted(self) -> Bool { @members.all(member => member.visitor() is none) }
 
 fn Court.is_playing(self) -> Bool {
@@ -129,6 +131,15 @@ fn Court.magistrates(self) -> List<Magistrate> {
 
 spec fn present(members: [Member]) -> [Member] { members.filter(member => not member.is_away()) }
 
+// For claims: the position of the magistrate, if any, that would step down for a newcomer.
+spec fn giving_way(members: [Member]) -> Int? {
+  if members.size >= 5 { members.find_last_where(member => member.is_magistrate()) } else { none }
+}
+
+spec fn with_room_made(members: [Member]) -> [Member] {
+  if giving_way(members) is some(at) { members.without(at) } else { members }
+}
+
 // ## Coming and going
 
 pub fn Court.join(edit self, visitor: VisitorId, name: Name) -> List<Letter> {
@@ -141,31 +152,45 @@ pub fn Court.join(edit self, visitor: VisitorId, name: Name) -> List<Letter> {
       or (here.size >= 5 and not here.any(member => member.is_magistrate()))
       or here.any(member => member.name.equals_no_case_ascii(name)))
 
+  claim if fails {
+    @members == if (old self).is_playing() { old @members } else { here }
+  }
+
   // The new seat's key is 16 bytes that were drawn for it. Only a full bench loses a magistrate.
-  spec staying = match here.find_last_where(member => member.is_magistrate()) {
-    some(at) if here.size >= 5 => here.without(at)
-    else => here
+  claim if succeeds {
+    last Random.bytes(16) returned drawn
+      and @members
+        == with_room_made(here) + [Member { name, role: :person(codec.hex(drawn), visitor) }]
   }
 
   claim if succeeds {
-    last Random.bytes(16) returned drawn
-      and @members == staying + [Member { name, role: :person(codec.hex(drawn), visitor) }]
+    @members.last()?.key() is some(drawn)
+      and after_making_room(old self) is some((_, letters))
+      and result == letters + @greetings(visitor, name, drawn)
   }
 
   @check_between_games()
   @release_empty_seats()
-  last_appointed = @members.find_last_where(member => member.is_magistrate())
-  if last_appointed is none { @check_not_full() }
+  if not @has_magistrates() { @check_not_full() }
   @check_name_is_free(name)
 
-  var farewells = List<Letter>()
-  if @is_full() and last_appointed is some(at) { farewells = @step_down(at) }
+  farewells = @make_room()
   key = codec.hex(Random.bytes(16))
   @members.push(Member { name, role: :person(key, visitor) })
+  farewells + @greetings(visitor, name, key)
+}
+
+// On a full bench, the magistrate that was appointed last steps down.
+fn Court.make_room(edit self) -> List<Letter> {
+  claim @members == with_room_made(old @members)
+
+  last_appointed = @members.find_last_where(member => member.is_magistrate())
+  if @is_full() and last_appointed is some(at) { @step_down(at) } else { [] }
+}
+
+fn Court.greetings(self, visitor: VisitorId, name: Name, key: Str) -> List<Letter> {
   ticket = "If you're cut off during a game, reconnect and type `resume {@name} {key}`."
-  farewells
-    + [Letter { to: visitor, text: ticket }]
-    + @welcome("Judge {name} joins the court of {@name}.")
+  [Letter { to: visitor, text: ticket }] + @welcome("Judge {name} joins the court of {@name}.")
 }
 
 fn Court.appoint(edit self, name: Name, temper: Temper) -> List<Letter> {
@@ -201,7 +226,11 @@ fn Court.dismiss(edit self, name: Str) -> List<Letter> {
 
 fn Court.step_down(edit self, at: Size) -> List<Letter> {
   member = @members.remove(at)
-  @chatter("Judge {member.name} steps down. {@roll_call()}")
+  @farewells(member.name)
+}
+
+fn Court.farewells(self, name: Name) -> List<Letter> {
+  @chatter("Judge {name} steps down. {@roll_call()}")
 }
 
 fn Court.check_between_games(self) {
@@ -387,6 +416,7 @@ fn Court.start(edit self, now: MonotonicTime) -> List<Letter> {
 
   // The game is the one that was dealt, to the members who aren't away.
   claim fails == ((old self).is_playing() or present(old @members).size < 3)
+  claim @members == if (old self).is_playing() { old @members } else { present(old @members) }
   claim if succeeds {
     last Session.deal(names, _, _) returned dealt
       and names == @names()
@@ -396,11 +426,7 @@ fn Court.start(edit self, now: MonotonicTime) -> List<Letter> {
       and @took_no_persons_turn(after: 0)
   }
 
-  claim if succeeds {
-    @has_played_on()
-      and @session is some(latest)
-      and result == @opening_letters(latest.last_run.verdicts)
-  }
+  claim if succeeds { @has_played_on() and @opens_with(result) }
 
   if @is_playing() { fail Refused { reason: "The game has already started." } }
   @release_empty_seats()
@@ -411,6 +437,12 @@ fn Court.start(edit self, now: MonotonicTime) -> List<Letter> {
   @session = Session.deal(@names(), public_seed: new_seed(), secret_seed: new_seed())
   verdicts = @play_on(now)
   @opening_letters(verdicts)
+}
+
+spec fn Court.opens_with(self, letters: [Letter]) -> Bool {
+  @session is some(latest)
+    and @opening_letters(latest.last_run.verdicts) returns _
+    and letters == @opening_letters(latest.last_run.verdicts)
 }
 
 fn Court.opening_letters(self, verdicts: [Text]) -> List<Letter> {
@@ -472,6 +504,7 @@ fn Court.call_next_case(edit self, news: Str, now: MonotonicTime) -> List<Letter
     and result == @next_case_letters(news, later.last_run.verdicts)
 
   claim @has_played_on() and not @is_servers_turn()
+  claim if (old self).is_servers_turn() { @turns_taken() > (old self).turns_taken() }
 
   verdicts = @play_on(now)
   @next_case_letters(news, verdicts)
@@ -496,8 +529,7 @@ fn Court.play_on(edit self, now: MonotonicTime) -> List<Text> {
 spec fn Court.has_played_on(self) -> Bool {
   @session is some(latest)
     and latest.follows_from_last_run(@people())
-    and (@members.any(member => member.is_magistrate())
-      or every choice in latest.last_run.choices { choice is none })
+    and (@has_magistrates() or every choice in latest.last_run.choices { choice is none })
 }
 
 fn Court.next_case_letters(self, news: Str, verdicts: [Text]) -> List<Letter> {

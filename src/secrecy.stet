@@ -38,7 +38,7 @@ spec fn have_same_game(a: Court, b: Court) -> Bool {
 }
 
 spec fn magistrate_chose_otherwise(a: Court, b: Court) -> Bool {
-  a.members.any(member => member.is_magistrate())
+  a.has_magistrates()
     and a.session is some(one)
     and b.session is some(other)
     and not one.last_run.chose_like(other.last_run)
@@ -133,6 +133,71 @@ proof fn same_members_stay(a: [Member], b: [Member]) {
   if a.size > 0 { same_members_stay(a[..a.size - 1], b[..b.size - 1]) }
 }
 
+proof fn same_room_is_made(a: [Member], b: [Member]) {
+  require are_same_members(a, b)
+
+  claim giving_way(a) == giving_way(b)
+  claim are_same_members(with_room_made(a), with_room_made(b))
+
+  prove every at, member in a { member.is_magistrate() == b[at].is_magistrate() }
+}
+
+proof fn same_newcomer(a: [Member], b: [Member], one: Member, other: Member) {
+  require are_same_members(a, b)
+
+  claim if one.name == other.name
+      and one.visitor() == other.visitor()
+      and one.temper() == other.temper() {
+    are_same_members(a + [one], b + [other])
+  }
+}
+
+// For claims, which can't make a call that edits.
+fn after_making_room(court: Court) -> (Court, List<Letter>)? {
+  spec here = present(court.members)
+  claim if result is some((later, letters)) {
+    later.members == with_room_made(here)
+      and if giving_way(here) is some(at) {
+        later.farewells(here[at].name) returns _ and letters == later.farewells(here[at].name)
+      } else {
+        letters.is_empty()
+      }
+  }
+
+  var after = copy court
+  after.release_empty_seats()
+  farewells = after.make_room()
+  (after, farewells)
+}
+
+proof fn same_farewells(listener: VisitorId, a: Court, b: Court) {
+  require are_alike(a, b)
+
+  claim if after_making_room(a) is some((_, one)) and after_making_room(b) is some((_, other)) {
+    mail_for(listener, one) == mail_for(listener, other)
+  }
+
+  same_members_stay(a.members, b.members)
+  same_room_is_made(present(a.members), present(b.members))
+  if after_making_room(a) is some((one, _)) and after_making_room(b) is some((other, _)) {
+    keys_are_ignored(one, other)
+  }
+}
+
+proof fn same_greetings(listener: VisitorId, a: Court, b: Court, visitor: VisitorId, name: Name) {
+  require are_alike(a, b)
+
+  claim if a.members.last()?.key() is some(key)
+      and b.members.last()?.key() is some(twin)
+      and (listener != visitor or key == twin)
+      and a.greetings(visitor, name, key) returns one
+      and b.greetings(visitor, name, twin) returns other {
+    mail_for(listener, one) == mail_for(listener, other)
+  }
+
+  keys_are_ignored(a, b)
+}
+
 // ## The proofs
 
 type Reply = sent(List<Letter>) | refused(Refused)
@@ -195,12 +260,29 @@ pub fn joining_keeps_secrets(
   claim result
 
   proof same_members_stay(a.members, b.members)
+  proof same_room_is_made(present(a.members), present(b.members))
   from_a = reply_to_join(edit a, visitor, name)
   from_b = reply_to_join(edit b, visitor, name)
   prove (from_a is :sent(_)) == (from_b is :sent(_))
-  prove are_same_members(a.members, b.members)
+  prove if from_a is :refused(_) { are_same_members(a.members, b.members) }
+  prove if from_a is :sent(_) { are_same_members(a.members, b.members) } by {
+    same_newcomer(
+      with_room_made(present((old a).members)),
+      with_room_made(present((old b).members)),
+      a.members[a.members.size - 1],
+      b.members[b.members.size - 1],
+    )
+  }
+
   proof keys_are_ignored(a, b)
   prove are_alike(a, b)
+  prove if from_a is :refused(one) and from_b is :refused(other) { one == other }
+  proof same_farewells(listener, old a, old b)
+  proof same_greetings(listener, a, b, visitor, name)
+  prove if from_a is :sent(_) and have_same_secrets_for(visitor, a, b) {
+    a.members.last()?.key() == b.members.last()?.key()
+  }
+
   proof_only(gave_nothing_away(listener, a, from_a, b, from_b))
 }
 
@@ -264,10 +346,21 @@ pub fn resuming_keeps_secrets(
   claim result
 
   match (a.resume(visitor, keys.0), b.resume(visitor, keys.1)) {
-    (some(one), some(other)) => proof_only(
-      one.replaced == other.replaced
-        and gave_nothing_away(listener, a, :sent(one.letters), b, :sent(other.letters))
-    )
+    (some(one), some(other)) => {
+      prove one.replaced == other.replaced
+      prove are_same_members(a.members, b.members)
+      prove are_alike(a, b)
+      proof keys_are_ignored(a, b)
+      proof same_position(listener, a, b)
+      prove if listener != visitor {
+        mail_for(listener, one.letters) == mail_for(listener, other.letters)
+      }
+
+      proof_only(
+        one.replaced == other.replaced
+          and gave_nothing_away(listener, a, :sent(one.letters), b, :sent(other.letters))
+      )
+    }
     (none, none) => proof_only(are_alike(a, b))
     else => proof_only(false)
   }
@@ -480,7 +573,21 @@ fn starting_keeps_secrets(
     from_a is :sent(_) and from_b is :sent(_) and not played_on_from_same_game(a, b)
   proof same_members_stay((old a).members, (old b).members)
   prove (from_a is :sent(_)) == (from_b is :sent(_))
+  prove are_same_members(a.members, b.members)
   proof same_run(a, b)
+  prove if from_a is :refused(_) { gave_nothing_away(listener, a, from_a, b, from_b) }
+  prove drew_other_games
+    or (from_a is :sent(_) and magistrate_chose_otherwise(a, b))
+    or are_alike(a, b)
   proof same_opening(listener, a, b)
+  prove if from_a is :sent(letters) { a.opens_with(letters) }
+  prove if from_b is :sent(letters) { b.opens_with(letters) }
+  prove if from_a is :sent(one)
+      and from_b is :sent(other)
+      and are_alike(a, b)
+      and have_same_secrets_for(listener, a, b) {
+    mail_for(listener, one) == mail_for(listener, other)
+  }
+
   proof_only(drew_other_games or gave_only_choices_away(listener, a, from_a, b, from_b))
 }

@@ -211,6 +211,7 @@ pub fn Session.play_on(edit self, people: [Text], magistrates: [Magistrate]) -> 
   claim Clients.final_scores never called
   claim @game.had_only_others(old @game.hearings.size, people)
   claim not @game.waits_for_other(people)
+  claim if (old @game).waits_for_other(people) { @game.hearings.size > old @game.hearings.size }
 
   // **Own turns.** A magistrate chooses on each of its turns, and on no other.
   claim before server_rules(game, choice) {
@@ -239,6 +240,7 @@ pub fn Session.play_on(edit self, people: [Text], magistrates: [Magistrate]) -> 
   spec var choices: List<Decision?> = []
   while @game.waits_for_other(people) {
     invariant choices.size == verdicts.size
+    invariant @game.hearings.size == old @game.hearings.size + choices.size
     invariant identical(replayed(old @game, people, choices, verdicts), some(@game))
     invariant if magistrates.is_empty() {
       every each in choices { each is none }
