@@ -213,9 +213,16 @@ fn Court.appoint(edit self, name: Name, temper: Temper) -> List<Letter> {
 }
 
 fn Court.dismiss(edit self, name: Str) -> List<Letter> {
-  // Nobody is dismissed during a game, and no person ever is.
-  claim if (old self).is_playing() { fails }
-  claim every member in old @members { member.is_magistrate() or @members.has(member) }
+  // Between games, the magistrate of that name steps down. Nobody else ever does.
+  claim fails
+    == ((old self).is_playing()
+      or not (old @members).any(
+        member => member.is_magistrate() and member.name.equals_no_case_ascii(name)
+      ))
+  claim if succeeds { @members.size == old @members.size - 1 }
+  claim every member in old @members {
+    @members.has(member) or (member.is_magistrate() and member.name.equals_no_case_ascii(name))
+  }
 
   @check_between_games()
   at = @members.find_where(

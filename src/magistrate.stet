@@ -82,7 +82,21 @@ fn weigh(game: Game, decision: Decision, own: [Villager]) -> Prospect? {
   Prospect { decision, lead: lead(after, own), reputation: after.judges[game.turn()].reputation }
 }
 
+// For claims: the villager who won this ruling, if it stands.
+spec fn standing_winner(game: Game, at: Int) -> Villager? {
+  ruling = try game.record.rulings.get(at)
+  hearing = try game.hearings.get(at)
+  if not ruling.stands { return none }
+  if ruling.winner is :plaintiff { hearing.case.plaintiff } else { hearing.case.defendant }
+}
+
 fn lead(game: Game, own: [Villager]) -> Int {
+  spec heard = range_list(0, game.hearings.size)
+  spec own_wins = heard.count(at => standing_winner(game, at) is some(winner) and own.has(winner))
+  spec other_wins =
+    heard.count(at => standing_winner(game, at) is some(winner) and not own.has(winner))
+  claim result == own_wins * (game.judges.size - 1) - other_wins
+
   others = Villager.all.filter(villager => not own.has(villager))
   clients.points(game, own) * (game.judges.size - 1) - clients.points(game, others)
 }
