@@ -55,11 +55,13 @@ pub type Court {
       member.visitor() is none or @members[other].visitor() != member.visitor()
     }
   }
-  // **Seats.** Joining and resuming are the only ways for a person to get a seat.
+  // **Seats.** Joining and resuming are the only ways for a person to get a seat, and a magistrate
+  // only gets one between games.
   claim every pub method except [join, resume] {
     every member in @members {
-      member.is_magistrate() or any was in old @members {
+      (member.is_magistrate() and not (old self).is_playing()) or any was in old @members {
         was.name == member.name
+          and was.temper() == member.temper()
           and was.key() == member.key()
           and (member.visitor() is none or member.visitor() == was.visitor())
       }

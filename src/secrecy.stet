@@ -327,7 +327,7 @@ pub fn disconnecting_keeps_secrets(
   from_a: Reply = :sent(a.disconnect(visitor, now))
   from_b: Reply = :sent(b.disconnect(visitor, now))
   proof keys_are_ignored(a, b)
-  proof_only(gave_only_choices_away(listener, a, from_a, b, from_b))
+  proof_only(gave_nothing_away(listener, a, from_a, b, from_b))
 }
 
 // The visitor gives each court its key to the same seat, or gives both a wrong one.
