@@ -73,33 +73,43 @@ Each proof is about a call that returns. A call that panics is dropped, and chan
 - The clerk can always rule, overturns nothing and changes no reputation. It hears case A, and follows precedent, or else finds for the side with more facts, or else for the defendant.
 - A judge's final score is the number of standing rulings that their clients won. The winners are exactly those with the most points, and among them the most reputation. There's always at least one.
 
+**Magistrates**
+- A magistrate chooses only a ruling that a person in its place could make, and a timid one never overturns. Its choice is entered by the same rules of precedent and payment as a person's.
+- No other ruling that it could make leaves a greater lead, or wins the tie-break.
+- It takes its own turns and no others, and a game never waits for one.
+- Its choice depends only on its temper, its own clients and what every judge can see: the bench, the record and the docket.
+- An appointment is refused exactly during a game, on a full bench or for a name in use. `dismiss` works only between games, and removes just the magistrate that's named. A join removes one only from a full bench, and then the one appointed last.
+
 **Secrets**
-- Nothing that a court sends to a connection depends on the key of any seat but its own, or until the game ends, on the clients of any other. That covers joining, leaving, being cut off, resuming, every command in a court and any number of games. A court's refusals depend on no secret, apart from whether the key that was given is right. src/secrecy.stet has this proof.
-- During a game nobody joins, no client changes hands, and a seat is only taken over with its key. The right key always works for as long as the seat is kept.
+- Nothing that a court sends to a connection depends on the key of any seat but its own, or until the game ends, on the clients of any other, except through the rulings that a magistrate chooses for its own. That covers joining, leaving, being cut off, resuming, every command in a court and any number of games. A court's refusals depend on no secret, apart from whether the key that was given is right. src/secrecy.stet has this proof.
+- During a game nobody joins or is appointed, no client changes hands, and a seat is only taken over with its key. The right key always works for as long as the seat is kept.
 - Each key is 16 random bytes. Each game draws two random seeds, one for the order of turns and the cases, and one for the clients, and neither affects the other's part.
 
 ## Where the proofs stop
 They begin with a parsed command and end with a court's letters, each addressed to a connection. Beyond that, it's proved that letters are delivered once each and in order, to the addressee's outbox if there's room, and to no other. One that's marked as chatter never ends a connection. Nothing is proved about how long a reply takes, or how hard the shuffles are to guess.
 
-The proof of secrecy goes through a court's methods one by one. The compiler stops a new one from reading clients, but not from reading keys.
+The proof of secrecy goes through a court's methods one by one. The compiler stops a new one from reading clients, but not from reading keys. With magistrates it has two parts, which are proved separately: courts whose magistrates choose alike send the same letters, and a magistrate's choice ignores everyone else's clients.
 
-That a connection is in its court once, and that a judge who rules has a seat in the game, are checked at run time.
+That a connection is in its court once, that a judge who rules has a seat in the game, and that a magistrate has a ruling to choose, are checked at run time.
 
 ## What's only tested
 - Reading commands, and the rest of the wording: the docket's citations, the record, the standings, the clerk's verdicts and the announcement of the scores. That a text cites no other rulings than the right ones is only tested too.
 - Matching a connection to its court, announcing each verdict, handing a court's letters on for delivery, and writing an outbox to its own socket.
-- That remarks, comings and goings are marked as chatter, so that a flood cuts nobody off.
+- That remarks, comings and goings, including magistrates', are marked as chatter, so that a flood cuts nobody off.
 - The deal: that each villager is one judge's client and has the same number of cases, and that orders of turns and pairs of clients come up about equally often.
+- That a magistrate counts each ruling's lead and reputation on the game as that ruling would leave it.
+- That magistrates keep no court open.
 - How long a seat or a deserted court is kept after a game or a hang-up, and the server's limits.
 
-The tests in src/main.tests run the server on a simulated network, including players who act at once. One follows the clients and keys through leaving, resuming and a second game. test/run.py plays 60 games at once on the built server, and checks the citations, refusals, reversals, records and scores against a referee of its own, and that the games were dealt differently. test/crowd.py fills a small server with connections that never read, and checks that it doesn't run out of memory.
+The tests in src/main.tests run the server on a simulated network, including players who act at once. One follows the clients and keys through leaving, resuming and a second game. test/run.py plays 60 games at once on the built server, and checks the citations, refusals, reversals, records and scores against a referee of its own, and that the games were dealt differently. In 60 more, with up to four magistrates, the referee checks each of their choices. test/crowd.py fills a small server with connections that never read, and checks that it doesn't run out of memory.
 
 ## The code
 | In src/ | Has |
 |-|-|
 | facts, record | When one case is as strong as another, and the law of precedent |
 | cases, game, clients | The deal, turns and reputation, and the secret clients and scores |
+| magistrate | How a magistrate chooses its ruling |
 | session, wording, guide | What a judge is shown |
 | court, courthouse, mail | Seats in one court, all the courts, and each connection's outbox |
-| secrecy | The proof that a court keeps clients and keys secret |
+| secrecy, replay | The proofs that a court keeps clients and keys secret, and that a magistrate's clients show only through its choices |
 | protocol, talk, main | Parsing commands, one connection, and starting the server |
