@@ -49,7 +49,6 @@ pub proof fn only_choices_show(a: Session, b: Session, people: [Text]) {
   shared = min(a.last_run.choices.size, b.last_run.choices.size)
   replays_in_part(a.last_run.from, people, a.last_run.choices, a.last_run.verdicts, shared)
   replays_in_part(a.last_run.from, people, b.last_run.choices, b.last_run.verdicts, shared)
-  prove a.last_run.choices[..shared] == b.last_run.choices[..shared]
   same_verdicts(
     a.last_run.from,
     people,

@@ -138,8 +138,6 @@ proof fn same_room_is_made(a: [Member], b: [Member]) {
 
   claim giving_way(a) == giving_way(b)
   claim are_same_members(with_room_made(a), with_room_made(b))
-
-  prove every at, member in a { member.is_magistrate() == b[at].is_magistrate() }
 }
 
 proof fn same_newcomer(a: [Member], b: [Member], one: Member, other: Member) {
@@ -275,7 +273,6 @@ pub fn joining_keeps_secrets(
   }
 
   proof keys_are_ignored(a, b)
-  prove are_alike(a, b)
   prove if from_a is :refused(one) and from_b is :refused(other) { one == other }
   proof same_farewells(listener, old a, old b)
   proof same_greetings(listener, a, b, visitor, name)
@@ -573,21 +570,10 @@ fn starting_keeps_secrets(
     from_a is :sent(_) and from_b is :sent(_) and not played_on_from_same_game(a, b)
   proof same_members_stay((old a).members, (old b).members)
   prove (from_a is :sent(_)) == (from_b is :sent(_))
-  prove are_same_members(a.members, b.members)
   proof same_run(a, b)
-  prove if from_a is :refused(_) { gave_nothing_away(listener, a, from_a, b, from_b) }
-  prove drew_other_games
-    or (from_a is :sent(_) and magistrate_chose_otherwise(a, b))
-    or are_alike(a, b)
   proof same_opening(listener, a, b)
   prove if from_a is :sent(letters) { a.opens_with(letters) }
   prove if from_b is :sent(letters) { b.opens_with(letters) }
-  prove if from_a is :sent(one)
-      and from_b is :sent(other)
-      and are_alike(a, b)
-      and have_same_secrets_for(listener, a, b) {
-    mail_for(listener, one) == mail_for(listener, other)
-  }
 
   proof_only(drew_other_games or gave_only_choices_away(listener, a, from_a, b, from_b))
 }

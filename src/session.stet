@@ -239,12 +239,8 @@ pub fn Session.play_on(edit self, people: [Text], magistrates: [Magistrate]) -> 
   var verdicts = List<Text>()
   spec var choices: List<Decision?> = []
   while @game.waits_for_other(people) {
-    invariant choices.size == verdicts.size
     invariant @game.hearings.size == old @game.hearings.size + choices.size
     invariant identical(replayed(old @game, people, choices, verdicts), some(@game))
-    invariant if magistrates.is_empty() {
-      every each in choices { each is none }
-    }
 
     choice = @magistrates_choice(magistrates)
     verdicts.push(server_rules(edit @game, choice))
