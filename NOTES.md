@@ -1,7 +1,7 @@
 # Notes
 
 ## Open questions about the spec
-None.
+- What should `ponder` show on a game's last turn? The ticket asks for whatever `docket` would then show, which is the final scores, with everyone's clients. The game hasn't ended, and the judge could still rule the other way, so that would break rule 6. Even the points or the winner would give clients away. For now, one line stands in for the scores: "? That would end the game. The clients and scores stay secret until then."
 
 ## Rules that must always hold
 1. No two standing rulings ever demand opposite results for the same case.
@@ -17,6 +17,9 @@ None.
 11. A magistrate obeys precedent and pays exactly as I do. It takes only its own turns, and a game never waits for one.
 12. A magistrate never cheats. Its choice depends only on its temper, its own clients and what every judge can see, and never on others' clients or on cases that haven't reached the docket.
 13. Until the game ends, a magistrate's clients show only through the rulings that it chooses.
+14. Pondering changes nothing in the game, and gives me no more time to think.
+15. If I ponder a ruling and then make it with `overturn`, on the same turn, its verdict is the one that I was shown.
+16. Pondering tells me nothing of a case that hasn't reached the docket, and nobody else hears that I pondered.
 
 ## Other rules that a player would notice
 - There are twice as many villagers as judges, so each is the client of exactly one. Each sues three times and is sued three times, and both parties to a case may be one judge's clients.
