@@ -319,3 +319,16 @@ fn refusal(game: Game, objection: Objection) -> Refused {
     },
   }
 }
+
+// ## Pondering
+
+// Shows a judge what a ruling would do, without making it.
+pub fn Session.ponder(self, name: Str, finding: Finding) -> Text fails Refused {
+  try_out(@game.as_seen(), @game.case_count(), name, finding)
+}
+
+// This is given neither the clients nor the later cases, so it can't give them away.
+fn try_out(take seen: Game, case_count: Int, name: Str, finding: Finding) -> Text {
+  verdict = judge_rules(edit seen, name, finding)
+  wording.preview(verdict, seen, finding.slot, case_count)
+}

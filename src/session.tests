@@ -1,3 +1,6 @@
+import ./cases { Charge, Villager }
+import ./facts { Fact }
+
 // ## The deal
 
 const names: List<Text> = ["Ann", "Bo", "Cy"]
@@ -96,4 +99,164 @@ test "a magistrate's turn is just as if a person with its clients had typed its 
   magistrates = List.filled_by(3, seat => Magistrate { name: order[seat], temper: tempers[seat] })
   expect played.play_on([], magistrates) == verdicts
   expect played.game.is_over() and played.game.judges == typed.game.judges
+}
+
+// ## Pondering
+
+fn suit(
+  plaintiff: Villager,
+  defendant: Villager,
+  facts: [Fact],
+  charge: Charge = :snoring_pie,
+) -> Case {
+  Case { charge, plaintiff, defendant, facts: Set.of(facts) }
+}
+
+fn overturning(slot: Size, winner: Party) -> Finding {
+  Finding { slot, winner, may_overturn: true }
+}
+
+// A game of 18 cases that begins with these, in which case A has gone to each winner in turn.
+fn session_after(take first: List<Case>, winners: [Side]) -> Session {
+  first.grow_to(18, suit(:barnaby, :agnes, [:warned, :provoked], :toll_goose))
+  var session = Session { ..Session.deal(names, 1, 1), game: Game(["Bob", "Cy", "Ann"], first) }
+  for winner in winners {
+    _ = session.rule(session.game.sitting_judge().name, overturning(0, :side(winner)))
+  }
+
+  session
+}
+
+// It's Ann's turn, and #2 has overturned #1.
+fn at_turn_three() -> Session {
+  session_after(
+    [
+      suit(:agnes, :clover, [:night, :custom]),
+      suit(:edith, :dunstan, [:night, :warned, :custom]),
+      suit(:dunstan, :fergus, [:damage, :apology]),
+      suit(:clover, :edith, [:warned, :custom]),
+      suit(:fergus, :barnaby, [:night, :damage, :apology], :leaning_hedge),
+    ],
+    [:plaintiff, :defendant],
+  )
+}
+
+test "pondering shows the verdict, the standings and the other cases under their present letters" {
+  expect at_turn_three().ponder("Ann", overturning(1, :villager(:clover))) == """
+    ? Judge Ann finds for Clover, and pays 1 reputation for a REVERSAL.
+    ?   Entered:    #3 Clover v. Edith: fair warning outweighs ancient custom
+    ?   Overturned: #2 Edith v. Dunstan: ancient custom outweighs dead of night + fair warning
+    ?   Revived:    #1 Agnes v. Clover: dead of night outweighs ancient custom
+    ? Reputation: Bob 2, Cy 1, Ann 1.
+    ? Standing wins: Agnes 1, Barnaby 0, Clover 1, Dunstan 0, Edith 0, Fergus 0.
+    ? === Turn 4 of 18: Judge Bob, reputation 2 ===
+    ? A. Dunstan v. Fergus, over a pork pie that snores
+    ?      for Dunstan: ruined marrow
+    ?      for Fergus:  apology cake
+    ?      open: no precedent binds it
+    ? C. Fergus v. Barnaby, over a hedge that leans in to listen
+    ?      for Fergus:  dead of night + ruined marrow
+    ?      for Barnaby: apology cake
+    ?      open: no precedent binds it
+    Nothing has been entered. It's still your turn.
+    """
+}
+
+test "pondering new law shows the cases that it would bind" {
+  expect at_turn_three().ponder("Ann", overturning(0, :side(:plaintiff))) == """
+    ? Judge Ann finds for Dunstan, and makes new law.
+    ?   Entered:    #3 Dunstan v. Fergus: ruined marrow outweighs apology cake
+    ? Reputation: Bob 2, Cy 1, Ann 2.
+    ? Standing wins: Agnes 0, Barnaby 0, Clover 0, Dunstan 2, Edith 0, Fergus 0.
+    ? === Turn 4 of 18: Judge Bob, reputation 2 ===
+    ? B. Clover v. Edith, over a pork pie that snores
+    ?      for Clover:  fair warning
+    ?      for Edith:   ancient custom
+    ?      BOUND for Edith by #2
+    ? C. Fergus v. Barnaby, over a hedge that leans in to listen
+    ?      for Fergus:  dead of night + ruined marrow
+    ?      for Barnaby: apology cake
+    ?      BOUND for Fergus by #3
+    Nothing has been entered. It's still your turn.
+    """
+}
+
+test "pondering a ruling that follows precedent shows the reputation that it would earn" {
+  answer = at_turn_three().ponder("Ann", overturning(1, :side(:defendant)))
+  expect answer.starts_with("? Judge Ann finds for Edith, following #2.\n")
+  expect answer.lines()[2..4] == [
+    "? Reputation: Bob 2, Cy 1, Ann 3.",
+    "? Standing wins: Agnes 0, Barnaby 0, Clover 0, Dunstan 1, Edith 1, Fergus 0.",
+  ]
+  expect answer.contains("\n? A. Dunstan v. ") and answer.contains("\n? C. Fergus v. ")
+  expect answer.count("open: no precedent binds it") == 2
+}
+
+test "after pondering, the pages are as they were, and overturning gives the verdict that was shown" {
+  var session = at_turn_three()
+  pages = Page.all.map(page => session.page("Ann", page))
+  shown = session.ponder("Ann", overturning(1, :villager(:clover)))
+  _ = session.ponder("Ann", overturning(0, :side(:plaintiff)))
+  _ = session.ponder("Ann", overturning(1, :side(:defendant)))
+  expect Page.all.map(page => session.page("Ann", page)) == pages
+
+  refusal = session.rule("Ann", finding_for(:villager(:clover), 1)) catch e { e.reason }
+  expect refusal.starts_with("That contradicts #2.")
+  expect session.rule("Ann", overturning(1, :villager(:clover)))
+    == shown.lines()[..4].map(line => "\n{line[2..]}").join("")
+}
+
+test "pondering takes the judge's own turn, a case on the docket and one of its parties" {
+  session = at_turn_three()
+  expect session.ponder("Bob", overturning(0, :villager(:dunstan))) fails Refused {
+    reason: "It's Judge Ann's turn.",
+  }
+
+  expect session.ponder("Ann", overturning(3, :side(:plaintiff))) fails Refused {
+    reason: "No case on the docket has that letter.",
+  }
+
+  expect session.ponder("Ann", overturning(0, :villager(:agnes))) fails Refused {
+    reason: "Agnes isn't a party to that case.",
+  }
+}
+
+test "pondering an overturning that the judge can't afford is refused as making it is" {
+  feud = suit(:agnes, :clover, [:night, :custom])
+  spat = suit(:edith, :dunstan, [:damage, :apology])
+  novelty = suit(:fergus, :barnaby, [:warned, :provoked])
+  var session = session_after(
+    [feud, novelty, feud, feud, spat, suit(:clover, :edith, [:night, :provoked]), spat, feud, spat],
+    [
+      :plaintiff,
+      :plaintiff,
+      :defendant,
+      :defendant,
+      :defendant,
+      :plaintiff,
+      :defendant,
+      :defendant,
+    ],
+  )
+
+  finding = overturning(0, :side(:plaintiff))
+  refusal = session.ponder("Ann", finding) catch e { e.reason }
+  expect refusal == """
+    That contradicts #5 and #7.
+      Standing: #5 Edith v. Dunstan: apology cake outweighs ruined marrow
+      Standing: #7 Edith v. Dunstan: apology cake outweighs ruined marrow
+    Overturning costs 2 reputation, and you have 1.
+    """
+  expect (session.rule("Ann", finding) catch e { e.reason }) == refusal
+}
+
+test "pondering the last ruling of a game gives away no clients or scores" {
+  session = session_after([], List.filled(17, Side.plaintiff))
+  expect session.ponder("Ann", overturning(0, :side(:plaintiff))).lines()[1..] == [
+    "?   Entered:    #18 Barnaby v. Agnes: fair warning outweighs provocation",
+    "? Reputation: Bob 7, Cy 8, Ann 8.",
+    "? Standing wins: Agnes 0, Barnaby 18, Clover 0, Dunstan 0, Edith 0, Fergus 0.",
+    "? That would end the game. The clients and scores stay secret until then.",
+    "Nothing has been entered. It's still your turn.",
+  ]
 }

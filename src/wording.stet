@@ -27,22 +27,24 @@ fn numbers(rulings: [Number]) -> Text { series(rulings.map(number => "#{number}"
 // ## The docket
 
 pub fn docket(game: Game) -> Text {
-  judge = game.sitting_judge()
-  progress = "Turn {game.hearings.size + 1} of {game.case_count()}"
-  var lines: List<Text> = [
-    "",
-    "=== {progress}: Judge {judge.name}, reputation {judge.reputation} ===",
-  ]
-  for slot, case in game.docket() {
-    lines.push("{Char(u8('A' + slot))}. {title(case)}, over {case.charge.text}")
-    for side in Side.all {
-      lines.push("     {"for {case.party(side).title}:".pad_end(13)}{facts_for(side, case.facts)}")
-    }
+  var text = turn_heading(game, game.case_count())
+  for slot, case in game.docket() { text.add(listing(game, slot, case)) }
+  text
+}
 
-    lines.push("     {binding(game, case)}")
+fn turn_heading(game: Game, case_count: Int) -> Text {
+  judge = game.sitting_judge()
+  progress = "Turn {game.hearings.size + 1} of {case_count}"
+  "\n=== {progress}: Judge {judge.name}, reputation {judge.reputation} ==="
+}
+
+fn listing(game: Game, slot: Size, case: Case) -> Text {
+  var text = "\n{Char(u8('A' + slot))}. {title(case)}, over {case.charge.text}"
+  for side in Side.all {
+    text.add("\n     {"for {case.party(side).title}:".pad_end(13)}{facts_for(side, case.facts)}")
   }
 
-  lines.join("\n")
+  "{text}\n     {binding(game, case)}"
 }
 
 fn binding(game: Game, case: Case) -> Text {
@@ -156,4 +158,25 @@ pub fn final_scores(game: Game, scores: [Score]) -> Text {
   names = clients.winners(scores).map(score => "Judge {game.judges[score.seat].name}")
   lines.push("{series(names)} {if names.size == 1 { "wins" } else { "share the win" }}.")
   lines.join("\n")
+}
+
+// ## Pondering
+
+// What a judge is shown of a ruling on the case in `slot`, which would leave the game as `after`.
+// That has only the cases that are already on the docket, so it can't tell how many the game has.
+pub fn preview(verdict_text: Str, after: Game, slot: Size, case_count: Int) -> Text {
+  var text = "{verdict_text}\n{standings(after)}"
+  if after.is_over() {
+    text.add("\nThat would end the game. The clients and scores stay secret until then.")
+  } else {
+    text.add(turn_heading(after, case_count))
+  }
+
+  // Each case keeps the letter that it had before the ruling.
+  for at, case in after.docket() {
+    text.add(listing(after, if at < slot { at } else { at + 1 }, case))
+  }
+
+  marked = text.lines().filter(line => not line.is_empty()).map(line => "? {line}\n")
+  "{marked.join("")}Nothing has been entered. It's still your turn."
 }
