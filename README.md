@@ -34,6 +34,8 @@ A standing ruling binds any case that's at least as strong for the same side: on
 
 You start with 2 reputation, and earn 1 each time you follow precedent. Overturning costs 1 for each ruling in the way. When a ruling falls, those that it had overturned stand again, unless a standing ruling contradicts them.
 
+To look first, type `ponder A Dunstan` on your turn, as often as you like. You alone are shown the verdict, the standings and the rest of the docket as that ruling would leave them, with `? ` before each line. The cases keep their present letters, and the next one to arrive isn't shown. Nor are the final scores, on a game's last turn. Pondering is free, but your two minutes to think keep running.
+
 A magistrate has secret clients and reputation as you do, and rules as soon as its turn comes. It picks the ruling that leaves it the greatest lead, after all that would fall or be revived:
 
     its clients' standing wins × (number of judges in the game − 1) − all other villagers' standing wins
@@ -48,6 +50,7 @@ Ties go to the most reputation, then the earliest letter, then the plaintiff. A 
 | `start` | Begins a game, or another one |
 | `rule A Edith` | Decides case A for Edith. `plaintiff` and `defendant` work too |
 | `overturn A Dunstan` | The same, and pays to overturn the precedents in the way |
+| `ponder A Dunstan` | Shows you what `overturn A Dunstan` would do, without doing it |
 | `docket`, `record`, `bench`, `clients` | Show the waiting cases, every ruling, the reputations and wins, or your clients |
 | `say WORDS` | Talks to the other judges |
 | `clerk` | Has the clerk rule for a judge who has taken two minutes |

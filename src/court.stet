@@ -369,7 +369,7 @@ pub fn Court.act(
     spec may_take_turn = match action {
       :rule(_) => before.is_seated_as(visitor, earlier.game.sitting_judge().name)
       :call_clerk => now - before.turn_began >= 2m
-      :appoint(_, _) | :dismiss(_) | :start | :show(_) | :say(_) => false
+      :appoint(_, _) | :dismiss(_) | :start | :ponder(_) | :show(_) | :say(_) => false
     }
 
     @took_no_persons_turn(after: before.turns_taken() + if may_take_turn { 1 } else { 0 })
@@ -392,6 +392,7 @@ pub fn Court.act(
     :dismiss(appointee) => @dismiss(appointee)
     :start => @start(now)
     :rule(finding) => @rule(name, finding, now)
+    :ponder(finding) => [Letter { to: visitor, text: @session_in_play().ponder(name, finding) }]
     :call_clerk => @call_clerk(now)
     :show(page) => [Letter { to: visitor, text: @page(name, page) }]
     :say(remark) => @chatter("{name} says: {remark}")
@@ -567,7 +568,7 @@ fn Court.positions(self) -> List<Letter> {
   @tell_each(:business, name => latest.position(name))
 }
 
-fn Court.session_in_play(edit self) -> edit Session fails Refused {
+fn Court.session_in_play(self) -> edit Session fails Refused {
   edit latest = @session else fail no_game()
   if latest.game.is_over() { fail no_game() }
   latest

@@ -33,6 +33,7 @@ type Move =
   | clerk
   | say
   | rule(for_plaintiff: Bool)
+  | ponder(Finding)
   | wait
 
 // Makes a move as the server would, and returns whether it was allowed.
@@ -63,6 +64,7 @@ fn Courthouse.try_move(
         winner: :side(if for_plaintiff { :plaintiff } else { :defendant }),
         may_overturn: true,
       }))
+      :ponder(finding) => draft.act(edit tx, id, :ponder(finding))
       :wait => {
         _ = tasks.sleep(40m)
         draft.close_forgotten_courts()

@@ -13,6 +13,7 @@ pub const commands = """
   start                begin a game, with 3 to 5 judges
   rule A Agnes         on your turn, decide case A for Agnes
   overturn A Agnes     the same, and pay to overturn the precedents in the way
+  ponder A Agnes       on your turn, see what `overturn A Agnes` would do, for free
   docket               show the waiting cases, and the rulings that bind them
   record               show every ruling, standing or overturned
   bench                show the judges' reputations and the villagers' wins

@@ -25,6 +25,7 @@ pub type Action =
   | dismiss(name: Text)
   | start
   | rule(Finding)
+  | ponder(Finding)
   | call_clerk
   | show(Page)
   | say(Text)
@@ -63,12 +64,16 @@ pub fn parse(line: [u8]) -> Command? fails Refused {
     ("dismiss", _) => fail usage("dismiss NAME")
     ("clerk", []) => :act(:call_clerk)
     ("start", []) => :act(:start)
-    ("rule" | "overturn", [letter, winner] | [letter, "for", winner]) => :act(:rule(Finding {
-      slot: parse_letter(letter),
-      winner: parse_party(winner),
-      may_overturn: verb == "overturn",
-    }))
-    ("rule" | "overturn", _) => fail usage("{verb} LETTER WINNER")
+    ("rule" | "overturn" | "ponder", [letter, winner] | [letter, "for", winner]) => {
+      finding = Finding {
+        slot: parse_letter(letter),
+        winner: parse_party(winner),
+        may_overturn: verb != "rule",
+      }
+
+      :act(if verb == "ponder" { :ponder(finding) } else { :rule(finding) })
+    }
+    ("rule" | "overturn" | "ponder", _) => fail usage("{verb} LETTER WINNER")
     ("say", []) => fail usage("say WORDS")
     ("say", remark) => :act(:say(parse_remark(remark.join(" "))))
     else => fail Refused { reason: "The court doesn't follow. Type `help` for the commands." }

@@ -5,6 +5,13 @@ test "a ruling takes a letter and a winner, in any capitals" {
     == :act(:rule(Finding { slot: 0, winner: :side(:defendant), may_overturn: true }))
 }
 
+test "pondering takes the same forms, and tries out an overturning" {
+  expect parse(each("ponder b ivy", "PONDER B for Ivy"))
+    == :act(:ponder(Finding { slot: 1, winner: :villager(:ivy), may_overturn: true }))
+  expect parse("PONDER a for plaintiff")
+    == :act(:ponder(Finding { slot: 0, winner: :side(:plaintiff), may_overturn: true }))
+}
+
 test "a magistrate is bold unless it's appointed as timid" {
   expect parse(each("appoint Owl", "APPOINT Owl Bold")) == :act(:appoint("Owl", :bold))
   expect parse("appoint Owl TIMID") == :act(:appoint("Owl", :timid))
@@ -29,7 +36,7 @@ test "a malformed command is refused" {
 
 test "no line makes the parser panic" (rest: List<u8>) {
   _ = parse(concat([
-    each("", "rule ", "rule a ", "join ", "appoint ", "dismiss ", "say "),
+    each("", "rule ", "rule a ", "ponder ", "join ", "appoint ", "dismiss ", "say "),
     rest,
   ])) catch _ {}
 }

@@ -380,6 +380,7 @@ pub fn acting_keeps_secrets(
     :dismiss(name) => dismissing_keeps_secrets(edit a, edit b, visitor, name, now, listener)
     :start => starting_keeps_secrets(edit a, edit b, visitor, now, listener)
     :rule(finding) => ruling_keeps_secrets(edit a, edit b, visitor, finding, now, listener)
+    :ponder(finding) => pondering_keeps_secrets(edit a, edit b, visitor, finding, now, listener)
     :call_clerk => clerk_keeps_secrets(edit a, edit b, visitor, now, listener)
     :show(page) => showing_keeps_secrets(edit a, edit b, visitor, page, now, listener)
     :say(remark) => saying_keeps_secrets(edit a, edit b, visitor, remark, now, listener)
@@ -466,6 +467,23 @@ fn ruling_keeps_secrets(
   }
 
   proof_only(gave_only_choices_away(listener, a, from_a, b, from_b))
+}
+
+fn pondering_keeps_secrets(
+  edit a: Court,
+  edit b: Court,
+  visitor: VisitorId,
+  finding: Finding,
+  now: MonotonicTime,
+  listener: VisitorId,
+) -> ProofOnly<Bool> fails nothing {
+  proved require are_alike(a, b)
+  claim result
+
+  proof keys_are_ignored(a, b)
+  from_a = reply_to_act(edit a, visitor, :ponder(finding), now)
+  from_b = reply_to_act(edit b, visitor, :ponder(finding), now)
+  proof_only(gave_nothing_away(listener, a, from_a, b, from_b))
 }
 
 fn clerk_keeps_secrets(
