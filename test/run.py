@@ -108,24 +108,70 @@ def cited(label, text):
     return [int(number) for number in re.findall(rf"{label}\s*#(\d+)", text)]
 
 
-def read_docket(judge, referee):
+def checked_cases(text, referee):
     """Returns each case's letter, parties and facts, and checks what's said to bind it."""
-    text = judge.read_through("Pick a case")
     pattern = r"([ABC])\. .*\n +for (\w+): +(.*)\n +for (\w+): +(.*)\n +(.*)"
     docket = []
-    for letter, plaintiff, pro, defendant, con, note in re.findall(pattern, text.split("===")[-1]):
+    for letter, plaintiff, pro, defendant, con, note in re.findall(pattern, text):
         parties = (plaintiff, defendant)
         facts = (frozenset(pro.split(" + ")), frozenset(con.split(" + ")))
         for side in (0, 1):
             is_bound = note.startswith(f"BOUND for {parties[side]} ")
             assert (cited("", note) if is_bound else []) == referee.against(facts, 1 - side), text
         docket.append((letter, parties, facts))
-    assert f"Judge {judge.name}, reputation {judge.reputation} ===" in text, text
     return docket
 
 
-def take_turn(judge, referee, dice, seen):
-    letter, parties, facts = dice.choice(read_docket(judge, referee))
+def read_docket(judge, referee):
+    text = judge.read_through("Pick a case")
+    assert f"Judge {judge.name}, reputation {judge.reputation} ===" in text, text
+    return checked_cases(text.split("===")[-1], referee)
+
+
+def ponder(judge, order, referee, docket, case, side):
+    """Checks the answer to one pondering, and returns its verdict, or None if it's refused."""
+    letter, parties, facts = case
+    against = referee.against(facts, side)
+    judge.send(f"ponder {letter} {parties[side]}")
+    answer = judge.read_through("Nothing has been entered", "Overturning costs")
+    if len(against) > judge.reputation:
+        assert answer.startswith("Refused: ") and cited("Standing:", answer) == against, answer
+        return None
+
+    lines = answer.splitlines(keepends=True)[:-1]
+    assert all(line.startswith("? ") and line[2:].strip() for line in lines), answer
+    verdict, rest = "".join(line[2:] for line in lines).split("Reputation: ")
+    reputations, wins, heading, cases = rest.split("\n", 3)
+
+    after = copy.deepcopy(referee)
+    assert cited("Revived:", verdict) == after.enter(Ruling(facts, side, parties[side])), answer
+    assert cited("Overturned:", verdict) == against, answer
+    change = bool(referee.against(facts, 1 - side)) - len(against)
+    expected = [f"{each.name} {each.reputation + change * (each is judge)}" for each in order]
+    assert reputations == ", ".join(expected) + ".", answer
+    cast = sorted(client for each in order for client in each.clients)
+    expected = [f"{villager} {after.points([villager])}" for villager in cast]
+    assert wins == f"Standing wins: {', '.join(expected)}.", answer
+
+    heard, total = len(after.rulings), 6 * len(order)
+    if heard == total:
+        assert heading == "That would end the game. The clients and scores stay secret until then."
+    else:
+        sitting = order[heard % len(order)]
+        turn = f"Turn {heard + 1} of {total}: Judge {sitting.name}, reputation {sitting.reputation}"
+        assert heading == f"=== {turn} ===", answer
+    others = [each for each in docket if each != case]
+    assert checked_cases(cases, after) == others and cases.count("\n") == 4 * len(others), answer
+    return verdict
+
+
+def take_turn(judge, order, referee, dice, seen):
+    docket = read_docket(judge, referee)
+    pondered = {
+        (case, side): ponder(judge, order, referee, docket, case, side)
+        for case, side in itertools.product(docket, (0, 1))
+    }
+    letter, parties, facts = case = dice.choice(docket)
     side, verb = dice.randrange(2), "rule"
     against = referee.against(facts, side)
     if against:
@@ -145,6 +191,7 @@ def take_turn(judge, referee, dice, seen):
     assert cited("Entered:", verdict) == [len(referee.rulings)], verdict
     assert cited("Overturned:", verdict) == against, verdict
     assert cited("Revived:", verdict) == revived, verdict
+    assert verdict.startswith(f"\n{pondered[case, side]}\n==="), verdict
     seen.update(overturned=len(against), revived=len(revived))
 
 
@@ -161,7 +208,7 @@ def play(number):
 
     referee, dice, seen = Referee(), random.Random(number), collections.Counter()
     for judge in order * 6:
-        take_turn(judge, referee, dice, seen)
+        take_turn(judge, order, referee, dice, seen)
 
     scores = judge.read_through("play again")
     results = {each.name: (referee.points(each.clients), each.reputation) for each in order}
