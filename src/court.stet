@@ -81,6 +81,14 @@ pub type Court {
       @turn_began == old @turn_began
     }
   }
+  // Within a turn, nothing changes the game, so what was pondered still holds.
+  claim every pub method {
+    if (old self).is_playing() and @turns_taken() == (old self).turns_taken() {
+      old @session is some(earlier)
+        and @session is some(later)
+        and identical(later.game, earlier.game)
+    }
+  }
   // The game never waits for a magistrate, or for a judge who has left.
   claim every pub method { (old self).is_servers_turn() or not @is_servers_turn() }
 
@@ -385,6 +393,22 @@ pub fn Court.act(
   }
 
   claim if action is :call_clerk and succeeds { @turns_taken() > before.turns_taken() }
+
+  // **Pondering.** It changes nothing, not even the time to think, and only this visitor hears of
+  // it.
+  claim if action is :ponder(_) { identical(self, before) }
+  claim if action is :ponder(_) and succeeds {
+    last Session.ponder returned text and result == [Letter { to: visitor, text }]
+  }
+
+  // It's passed on as a ruling is, and in a game the court has no refusal of its own for it.
+  claim before Session.ponder(pondered, judge, finding) {
+    identical(before.session, some(pondered))
+      and before.is_seated_as(visitor, judge)
+      and action == :ponder(finding)
+  }
+
+  claim if action is :ponder(_) and before.is_playing() and fails { Session.ponder failed _ }
 
   name = @members[@position_of(visitor)].name
   match action {

@@ -202,6 +202,9 @@ pub fn Session.rule_by_clerk(edit self) -> Text {
   claim Game.decide never called
   claim @game.hearings.size == old @game.hearings.size + 1
 
+  // It depends on the public game alone, which secrecy.stet needs to know.
+  claim identical(some((@game, result)), after_server_rules(old @game, none))
+
   clerk_rules(edit @game)
 }
 
@@ -331,4 +334,37 @@ pub fn Session.ponder(self, name: Str, finding: Finding) -> Text fails Refused {
 fn try_out(take seen: Game, case_count: Int, name: Str, finding: Finding) -> Text {
   verdict = judge_rules(edit seen, name, finding)
   wording.preview(verdict, seen, finding.slot, case_count)
+}
+
+// **No peeking.** The answer depends on what every judge can see, and on how many cases the game
+// has, which each docket says. Clients and later cases make no difference.
+pub proof fn pondering_shows_nothing_hidden(a: Session, b: Session, name: Str, finding: Finding) {
+  require a.game.looks_like(b.game) and a.game.case_count() == b.game.case_count()
+
+  claim if answer_to_ponder(a, name, finding) returns one
+      and answer_to_ponder(b, name, finding) returns other {
+    one == other
+  }
+}
+
+// For claims: a text or a refusal.
+type Answer = shown(Text) | refused(Refused)
+
+fn answer_to_ponder(session: Session, name: Str, finding: Finding) -> Answer {
+  :shown(session.ponder(name, finding) catch e { return :refused(e) })
+}
+
+// **Foresight.** Making a ruling gives the verdict and standings that pondering it showed, or the
+// same refusal. Nothing calls this proof.
+pub fn pondering_foretells_the_ruling(
+  edit session: Session,
+  name: Str,
+  finding: Finding,
+) -> ProofOnly<Bool> fails nothing {
+  claim result
+
+  answer = answer_to_ponder(session, name, finding)
+  verdict = session.rule(name, finding) catch e { return proof_only(answer == :refused(e)) }
+  opening = wording.marked(verdict) + wording.marked(wording.standings(session.game))
+  proof_only(answer is :shown(text) and text.starts_with(opening))
 }

@@ -165,18 +165,27 @@ pub fn final_scores(game: Game, scores: [Score]) -> Text {
 // What a judge is shown of a ruling on the case in `slot`, which would leave the game as `after`.
 // That has only the cases that are already on the docket, so it can't tell how many the game has.
 pub fn preview(verdict_text: Str, after: Game, slot: Size, case_count: Int) -> Text {
-  var text = "{verdict_text}\n{standings(after)}"
+  marked(verdict_text)
+    + marked(standings(after))
+    + marked(remaining_docket(after, slot, case_count))
+    + "Nothing has been entered. It's still your turn."
+}
+
+// Each case keeps the letter that it had before the one in `slot` was heard.
+fn remaining_docket(after: Game, slot: Size, case_count: Int) -> Text {
   if after.is_over() {
-    text.add("\nThat would end the game. The clients and scores stay secret until then.")
-  } else {
-    text.add(turn_heading(after, case_count))
+    return "That would end the game. The clients and scores stay secret until then."
   }
 
-  // Each case keeps the letter that it had before the ruling.
+  var text = turn_heading(after, case_count)
   for at, case in after.docket() {
     text.add(listing(after, if at < slot { at } else { at + 1 }, case))
   }
 
-  marked = text.lines().filter(line => not line.is_empty()).map(line => "? {line}\n")
-  "{marked.join("")}Nothing has been entered. It's still your turn."
+  text
+}
+
+// Drops the blank lines and marks the rest, so that they can't be taken for the real thing.
+pub fn marked(text: Str) -> Text {
+  text.lines().filter(line => not line.is_empty()).map(line => "? {line}\n").join("")
 }
