@@ -83,6 +83,11 @@ Each proof is about a call that returns. A call that panics is dropped, and chan
 - Its choice depends only on its temper, its own clients and what every judge can see: the bench, the record and the docket.
 - An appointment is refused exactly during a game, on a full bench or for a name in use. `dismiss` works only between games, and removes just the magistrate that's named. A join removes one only from a full bench, and then the one appointed last.
 
+**Pondering**
+- It changes nothing in the court, not even the time left to think, and its answer goes to that judge alone.
+- If the judge makes that ruling on the same turn, its verdict and the standings straight after it are those that were shown, apart from the marks. In a game, pondering is refused exactly when that ruling would be, in the same words.
+- The answer depends only on what every judge can see: the bench, the record, the docket and the number of turns. Clients and later cases make no difference, even on the last turn.
+
 **Secrets**
 - Nothing that a court sends to a connection depends on the key of any seat but its own, or until the game ends, on the clients of any other, except through the rulings that a magistrate chooses for its own. That covers joining, leaving, being cut off, resuming, every command in a court and any number of games. A court's refusals depend on no secret, apart from whether the key that was given is right. src/secrecy.stet has this proof.
 - During a game nobody joins or is appointed, no client changes hands, and a seat is only taken over with its key. The right key always works for as long as the seat is kept.
@@ -102,9 +107,10 @@ That a connection is in its court once, that a judge who rules has a seat in the
 - The deal: that each villager is one judge's client and has the same number of cases, and that orders of turns and pairs of clients come up about equally often.
 - That a magistrate counts each ruling's lead and reputation on the game as that ruling would leave it.
 - That magistrates keep no court open.
+- The docket in an answer to `ponder`, and that marking its lines with `? ` loses none but the blank ones.
 - How long a seat or a deserted court is kept after a game or a hang-up, and the server's limits.
 
-The tests in src/main.tests run the server on a simulated network, including players who act at once. One follows the clients and keys through leaving, resuming and a second game. test/run.py plays 60 games at once on the built server, and checks the citations, refusals, reversals, records and scores against a referee of its own, and that the games were dealt differently. In 60 more, with up to four magistrates, the referee checks each of their choices. test/crowd.py fills a small server with connections that never read, and checks that it doesn't run out of memory.
+The tests in src/main.tests run the server on a simulated network, including players who act at once. One follows the clients and keys through leaving, resuming and a second game. test/run.py plays 60 games at once on the built server, and checks the citations, refusals, reversals, records, scores and every ruling that could be pondered against a referee of its own, and that the games were dealt differently. In 60 more, with up to four magistrates, the referee checks each of their choices. test/crowd.py fills a small server with connections that never read, and checks that it doesn't run out of memory.
 
 ## The code
 | In src/ | Has |
