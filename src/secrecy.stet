@@ -434,22 +434,17 @@ fn ruling_keeps_secrets(
   proved require are_alike(a, b)
   claim result
 
-  proof keys_are_ignored(a, b)
   from_a = reply_to_act(edit a, visitor, :rule(finding), now)
   from_b = reply_to_act(edit b, visitor, :rule(finding), now)
   spec at = (old a).position_of(visitor)
   prove at == (old b).position_of(visitor)
   prove (old a).members[at].name == (old b).members[at].name
-  prove (from_a is :sent(_)) == (from_b is :sent(_))
-  prove are_same_members(a.members, b.members)
   proof keys_are_ignored(a, b)
   proof same_run(a, b)
-  prove magistrate_chose_otherwise(a, b) or are_alike(a, b)
   proof same_position(listener, a, b)
   spec one = from_a.mail_for(listener)
   spec other = from_b.mail_for(listener)
   prove one.size == other.size and one.size <= 2
-  prove if one.size > 0 and are_alike(a, b) { one[0] == other[0] }
   prove if one.size > 1 {
     a.name_of(listener) is some(name)
       and a.session is some(latest)
