@@ -59,11 +59,13 @@ Ties go to the most reputation, then the earliest letter, then the plaintiff. A 
 | `rules`, `help`, `quit` | Explain the game, list the commands, or hang up |
 
 ## What's proved
-Each proof is about a call that returns. A call that panics is dropped, and changes nothing.
+Each proof is about a command that runs to its end. One that panics is dropped, and changes nothing.
+
+Several rules below say exactly when a command is refused. That's proved of the rule itself. It's only tested that each command reaches its rule as you typed it, and isn't refused for something else on the way.
 
 **Precedent**
 - No two standing rulings demand opposite results for any case, even one that's never dealt.
-- On a judge's turn, a ruling for a party to a case on the docket is refused exactly when it contradicts a standing precedent that they didn't ask to overturn, or can't pay for. The refusal's text cites each of those precedents by number, and the game is left as it was.
+- On their turn, a judge may rule for either party to any case on the docket. That's refused exactly when it contradicts standing precedents, and they didn't ask to overturn them or can't pay. The refusal cites each of those precedents by number, and the game is left as it was.
 - A ruling that's accepted is entered for the case and the party that the judge asked for, and only that case leaves the docket.
 - No ruling is removed or renumbered during a game, or has its case or its winner changed.
 - Overturning fells exactly the rulings in the way. It revives exactly those that they had ever displaced and that nothing standing contradicts.
@@ -78,36 +80,40 @@ Each proof is about a call that returns. A call that panics is dropped, and chan
 
 **Magistrates**
 - A magistrate chooses only a ruling that a person in its place could make, and a timid one never overturns. Its choice is entered by the same rules of precedent and payment as a person's.
-- No other ruling that it could make leaves a greater lead, or wins the tie-break.
+- No other ruling that it could make leaves a greater lead, or wins the tie-break, by its own count. That it counts on the game as each ruling would leave it is only tested.
 - It takes its own turns and no others, and a game never waits for one.
 - Its choice depends only on its temper, its own clients and what every judge can see: the bench, the record and the docket.
 - An appointment is refused exactly during a game, on a full bench or for a name in use. `dismiss` works only between games, and removes just the magistrate that's named. A join removes one only from a full bench, and then the one appointed last.
 
 **Pondering**
 - It changes nothing in the court, not even the time left to think, and its answer goes to that judge alone.
-- If the judge makes that ruling on the same turn, its verdict and the standings straight after it are those that were shown, apart from the marks. In a game, pondering is refused exactly when that ruling would be, in the same words.
+- If the judge then makes that ruling with `overturn`, on the same turn, its verdict and the standings straight after it are those that were pondered. The docket in the answer is only tested, and so is that adding `? ` loses no line but the blank ones.
+- In a game, pondering is refused exactly when `overturn` would be, in the same words.
 - The answer depends only on what every judge can see: the bench, the record, the docket and the number of turns. Clients and later cases make no difference, even on the last turn.
 
 **Secrets**
-- Nothing that a court sends to a connection depends on the key of any seat but its own, or until the game ends, on the clients of any other, except through the rulings that a magistrate chooses for its own. That covers joining, leaving, being cut off, resuming, every command in a court and any number of games. A court's refusals depend on no secret, apart from whether the key that was given is right. src/secrecy.stet has this proof.
+- Nothing that a court tells you depends on anyone else's key. Until the game ends, it doesn't depend on anyone else's clients either, except that a magistrate's clients guide its rulings. That covers joining, leaving, being cut off, resuming, every command in a court and any number of games.
+- A court's refusals depend on no secret, apart from whether the key that was given is right.
 - During a game nobody joins or is appointed, no client changes hands, and a seat is only taken over with its key. The right key always works for as long as the seat is kept.
 - Each key is 16 random bytes. Each game draws two random seeds, one for the order of turns and the cases, and one for the clients, and neither affects the other's part.
 
 ## Where the proofs stop
-They begin with a parsed command and end with a court's letters, each addressed to a connection. Beyond that, it's proved that letters are delivered once each and in order, to the addressee's outbox if there's room, and to no other. One that's marked as chatter never ends a connection. Nothing is proved about how long a reply takes, or how hard the shuffles are to guess.
+They end with the messages that a court writes, each addressed to a connection. Beyond that, it's proved that each message is queued once and in order, in that connection's outbox if there's room, and in no other.
 
-The proof of secrecy goes through a court's methods one by one. The compiler stops a new one from reading clients, but not from reading keys. With magistrates it has two parts, which are proved separately: courts whose magistrates choose alike send the same letters, and a magistrate's choice ignores everyone else's clients.
+Chatter, which is remarks, comings and goings, never cuts you off by filling your outbox. But a flood of it can still cut you off if your client then reads nothing for a minute.
+
+Nothing is proved about how long a reply takes, or how hard the shuffles are to guess.
+
+The proof of secrecy goes through a court's methods one by one. The compiler stops a new one from reading clients, but not from reading keys. With magistrates it has two parts, which are proved separately: courts whose magistrates choose alike send the same messages, and a magistrate's choice ignores everyone else's clients.
 
 That a connection is in its court once, that a judge who rules has a seat in the game, and that a magistrate has a ruling to choose, are checked at run time.
 
 ## What's only tested
 - Reading commands, and the rest of the wording: the docket's citations, the record, the standings, the clerk's verdicts and the announcement of the scores. That a text cites no other rulings than the right ones is only tested too.
-- Matching a connection to its court, announcing each verdict, handing a court's letters on for delivery, and writing an outbox to its own socket.
-- That remarks, comings and goings, including magistrates', are marked as chatter, so that a flood cuts nobody off.
+- Matching a connection to its court, announcing each verdict, handing a court's messages on for delivery, and writing an outbox to its own socket.
+- That remarks, comings and goings, including magistrates', are marked as chatter.
 - The deal: that each villager is one judge's client and has the same number of cases, and that orders of turns and pairs of clients come up about equally often.
-- That a magistrate counts each ruling's lead and reputation on the game as that ruling would leave it.
 - That magistrates keep no court open.
-- The docket in an answer to `ponder`, and that marking its lines with `? ` loses none but the blank ones.
 - How long a seat or a deserted court is kept after a game or a hang-up, and the server's limits.
 
 The tests in src/main.tests run the server on a simulated network, including players who act at once. One follows the clients and keys through leaving, resuming and a second game. test/run.py plays 60 games at once on the built server, and checks the citations, refusals, reversals, records, scores and every ruling that could be pondered against a referee of its own, and that the games were dealt differently. In 60 more, with up to four magistrates, the referee checks each of their choices. test/crowd.py fills a small server with connections that never read, and checks that it doesn't run out of memory.
