@@ -28,3 +28,29 @@ These gaps can hurt a player too, but the owner has already settled them as buil
 
 ### What's called proved
 In a scratch copy, I had the court refuse every ruling made over ten minutes into a turn, and appoint every magistrate as bold. All 198 claims were still proved. So nothing claims that a court adds no refusal of its own to a ruling, or passes an appointment on as it was typed. The committed program has neither slip.
+
+## 2027-01-06, second review, at b9e2afe
+One more small bug, seen only on the smallest server. The code is as it was for the first review, so a capital in `for` is still refused.
+
+### Bugs
+1. **A small server with many deserted games admits more connections than fit, and runs out of memory.**
+   - Input: run with `STET_MEMORY=16M`, as test/crowd.py does. In each of 1,000 courts, join, appoint four magistrates, `start`, rule five times and hang up. Then seat 31 connections like crowd.py's, five to a court. Each sends 60 remarks of 508 bytes and 100 `rules`, and reads nothing.
+   - Right answer: those that don't fit are told that it's full, and the rest stay connected. NOTES.md says "The server admits as many connections as fit in its memory at 256 KB each, and tells the rest that it's full." Without the deserted games, all 31 stayed.
+   - It did: admitted all 31, and within 10 seconds had reset 7, 11 and 10 of them in three runs, logging "task stopped: Memory". The server and a game in another court went on, and no seat was left stuck. A full crowd didn't do this at 24M, 32M or 64M.
+
+### For the owner to decide
+1. **Should a rival be able to cost a slow reader their turn by talking?** Ann read steadily at 2,000 bytes a second. On the turn before hers, Bob resumed his own seat 20 times, with 45 long remarks each time, and ruled, all in 0.1 seconds. Two minutes later his `clerk` took her turn. She only saw "Your turn" after 200 seconds, behind 400 KB of remarks. Without the flood she saw it at once. She lost the turn at 3,000 bytes a second too, and saw it in time at 5,600. NOTES.md says that a judge misses remarks when 32 KB behind, but that leaves out what the network holds, at her end too. This was a slow client on loopback, so a slow link may differ.
+
+This gap can hurt a player too, but the owner has already settled it as built.
+- A ruling can stay overturned when all that overturned it have fallen and nothing standing contradicts it. Of 5,000 games by players who favored overturning, 481 ended with such a ruling. In 107, counting those would have changed who won.
+
+### What I tried, on the built server
+Nothing else was wrong.
+- 5,000 games against a model of my own, with magistrates, judges who leave, and names such as `Agnes`, `for` and `plaintiff`. It checked the wording of 120,072 verdicts, 7,356 of them the clerk's, with 12,604 revivals. It also checked every final record, score and winner, including 259 shared wins.
+- 27,000 deals. A judge's seat, their clients and case C's plaintiff came up evenly and independently.
+- A refused `start`, `appoint` and `join` after a game, which each left a kept seat alone. A `leave` that was still waiting on the old connection when its seat was resumed.
+- Typing a byte at a time while news arrives. First lines that are HTTP or resemble it, telnet's opening bytes and a byte order mark. Remarks with line separators, direction marks and joiners. `quit`, and a line that's too long, with much more input behind them.
+- SIGTERM and SIGINT in mid-game, with an idle judge, a half-typed line and a judge who was being slowed.
+- Deserting 12,000 games, with memory level at 12 MB. Running out of file descriptors, where the rest are told that it's full.
+
+I didn't wait out the one-hour limits, and didn't check README.md against the claims again.
