@@ -1,7 +1,7 @@
 # Notes
 
 ## Open questions about the spec
-- What should `ponder` show on a game's last turn? The ticket asks for whatever `docket` would then show, which is the final scores, with everyone's clients. The game hasn't ended, and the judge could still rule the other way, so that would break rule 6. Even the points or the winner would give clients away. For now, one line stands in for the scores: "? That would end the game. The clients and scores stay secret until then."
+None.
 
 ## Rules that must always hold
 1. No two standing rulings ever demand opposite results for the same case.
@@ -30,6 +30,7 @@
 - `overturn` with nothing in the way is a plain ruling, and is free. It can't be used apart from a case.
 - A ruling that follows precedent is a precedent too, so a well-followed rule costs more to overturn.
 - For a ruling that doesn't stand, `record` names every ruling that has ever overturned it.
+- On a game's last turn, `ponder` shows one line in place of the scores: "? That would end the game. The clients and scores stay secret until then."
 - Judges who are level on points and reputation share the win. A judge who has left is still scored.
 - The clerk hears case A and follows precedent. In an open case the side with more facts wins, and a tie goes to the defendant. The absent judge earns no reputation.
 - Nobody can join during a game. A finished game's record can be read until the next one starts.
