@@ -127,6 +127,21 @@ test "when every judge rules twice at once, the rulings are still made in turn" 
   })
 }
 
+test "`for` may have capitals, and no other word will do" {
+  with_server(() => {
+    _ = send("Ann", "join garden Ann\nappoint Owl\nappoint Mole\nstart")
+    shown = send("Ann", "ponder a for plaintiff")
+    expect send("Ann", "PONDER A FOR PLAINTIFF") == shown
+    expect send("Ann", "ponder A For plaintiff") == shown
+    expect send("Ann", "rule A FROM plaintiff") == "Refused: Type it as `rule LETTER WINNER`.\n"
+
+    (line, winner) =
+      each(("RULE A FOR PLAINTIFF", "plaintiff"), ("OVERTURN A fOr DEFENDANT", "defendant"))
+    verdict = between(send("Ann", "ponder a {winner}"), "? ", "? Reputation").replace("? ", "")
+    expect send("Ann", line).starts_with("\n{verdict}")
+  })
+}
+
 test "an overturned ruling stays in the record under its number" {
   with_server(() => {
     order = start_game(["Ann", "Bo", "Cy"])
@@ -263,6 +278,16 @@ test "the clerk takes every turn of a judge who has left" {
     expect heard.count("The clerk, sitting in") == 11
     expect send(order[2], "join garden Di\nclients")
       .ends_with("You have no clients until the next game.\n")
+  })
+}
+
+test "after a game, a departed judge's name shows the same clients in any capitals" {
+  with_server(() => {
+    _ = start_game(["Ann", "Bo", "Cy"])
+    clients = send("Cy", "clients")
+    _ = send("Cy", "leave")
+    play_out(["Ann", "Bo"])
+    expect send("Cy", "join garden {each("Cy", "cy", "CY")}\nclients").ends_with(clients)
   })
 }
 
