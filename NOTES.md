@@ -20,6 +20,7 @@ None.
 14. Pondering changes nothing in the game, and gives me no more time to think.
 15. If I ponder a ruling and then make it with `overturn`, on the same turn, its verdict is the one that I was shown.
 16. Pondering tells me nothing of a case that hasn't reached the docket, and nobody else hears that I pondered.
+17. Capitals make no difference to what a command does, except that names and remarks are shown as typed.
 
 ## Other rules that a player would notice
 - There are twice as many villagers as judges, so each is the client of exactly one. Each sues three times and is sued three times, and both parties to a case may be one judge's clients.
@@ -35,9 +36,9 @@ None.
 - The clerk hears case A and follows precedent. In an open case the side with more facts wins, and a tie goes to the defendant. The absent judge earns no reputation.
 - Nobody can join during a game. A finished game's record can be read until the next one starts.
 - Courts aren't private. Between games, anyone who knows a court's name can take a seat and type `start`.
-- After a game, someone who takes a departed judge's name, with the same capitals, is shown that judge's clients as their own until the next game.
+- After a game, someone who takes a departed judge's name is shown that judge's clients as their own until the next game.
 - Nothing is saved, so no game outlasts the server.
-- Names are 1 to 16 letters or digits. Capitals don't matter in commands, or in telling names apart.
+- Names are 1 to 16 letters or digits. Capitals don't tell them apart, and a court's is shown in small letters.
 - Hanging up between games gives up your seat. In a game it's kept, and after the game until someone joins, appoints a magistrate or starts another.
 - Resuming closes the connection that had the seat. A wrong key closes your own.
 - A game whose people are all cut off is kept for an hour. If there are over 1,000 of those, the one that has waited longest is closed, even if strangers deserted the rest.

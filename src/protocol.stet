@@ -42,25 +42,29 @@ pub type Command =
 // Returns none for a blank line.
 pub fn parse(line: [u8]) -> Command? fails Refused {
   text = line.utf8() else fail Refused { reason: "The court only reads UTF-8." }
-  words = text.words().list()
-  verb = (try words.first()).lower_ascii()
+
+  // The line is read in small letters. Only a judge's name or a remark is taken as it was typed.
+  typed = text.words().list()
+  lowered = text.lower_ascii()
+  words = lowered.words().list()
+  verb = try words.first()
   if words.size == 1 and Page.from_name(verb) is some(page) { return :act(:show(page)) }
-  match (verb[..], words[1..]) {
+  match (verb, words[1..]) {
     ("help", []) => :help
     ("rules", []) => :rules
     ("quit", []) => :quit
-    ("join", [court, judge]) => :join(parse_name(court.lower_ascii()), parse_name(judge))
+    ("join", [court, _]) => :join(parse_name(court), parse_name(typed[2]))
     ("join", _) => fail usage("join COURT NAME")
-    ("resume", [court, key]) => :resume(parse_name(court.lower_ascii()), key.lower_ascii())
+    ("resume", [court, key]) => :resume(parse_name(court), key)
     ("resume", _) => fail usage("resume COURT KEY")
     ("leave", []) => :leave
-    ("appoint", [name]) => :act(:appoint(parse_name(name), :bold))
-    ("appoint", [name, word]) if Temper.from_name(word.lower_ascii()) is some(temper) =>
-      :act(:appoint(parse_name(name), temper))
+    ("appoint", [_]) => :act(:appoint(parse_name(typed[1]), :bold))
+    ("appoint", [_, word]) if Temper.from_name(word) is some(temper) =>
+      :act(:appoint(parse_name(typed[1]), temper))
     ("appoint", _) => fail Refused {
       reason: "Type it as `appoint NAME`, `appoint NAME bold` or `appoint NAME timid`.",
     }
-    ("dismiss", [name]) => :act(:dismiss(name))
+    ("dismiss", [_]) => :act(:dismiss(typed[1]))
     ("dismiss", _) => fail usage("dismiss NAME")
     ("clerk", []) => :act(:call_clerk)
     ("start", []) => :act(:start)
@@ -75,7 +79,7 @@ pub fn parse(line: [u8]) -> Command? fails Refused {
     }
     ("rule" | "overturn" | "ponder", _) => fail usage("{verb} LETTER WINNER")
     ("say", []) => fail usage("say WORDS")
-    ("say", remark) => :act(:say(parse_remark(remark.join(" "))))
+    ("say", _) => :act(:say(parse_remark(typed[1..].join(" "))))
     else => fail Refused { reason: "The court doesn't follow. Type `help` for the commands." }
   }
 }
@@ -87,15 +91,14 @@ fn parse_name(word: Str) -> Name {
 }
 
 fn parse_letter(word: Str) -> Size {
-  if word.size != 1 or not word[0].is_letter() {
+  if word.size != 1 or word[0] is not 'a'..='z' {
     fail Refused { reason: "Give the case's letter from the docket, such as A." }
   }
 
-  word[0].lower_ascii() - 'a'
+  word[0] - 'a'
 }
 
-fn parse_party(word: Str) -> Party {
-  name = word.lower_ascii()
+fn parse_party(name: Str) -> Party {
   if Side.from_name(name) is some(side) { return :side(side) }
   :villager(Villager.from_name(name)
     else fail Refused { reason: "The winner is a villager's name, `plaintiff` or `defendant`." })

@@ -77,7 +77,14 @@ pub fn Session.page(self, name: Str, page: Page) -> Text {
 }
 
 fn Session.own_clients(self, name: Str) -> Text {
-  seat = seat_of(@game, name) else return "You have no clients until the next game."
+  // After a game, a newcomer may have a departed judge's name, in any capitals.
+  found = if @game.is_over() {
+    @game.judges.find_where(judge => judge.name.equals_no_case_ascii(name))
+  } else {
+    seat_of(@game, name)
+  }
+
+  seat = found else return "You have no clients until the next game."
   "Your secret clients are {wording.villagers(@clients.of(seat))}."
 }
 
