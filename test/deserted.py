@@ -1,0 +1,122 @@
+#!/usr/bin/env python3
+"""Fills a small server with deserted games and busy connections.
+
+Those who don't fit have to be told so, and the rest have to stay. The test runner sets PROGRAM and
+PORT.
+"""
+import contextlib
+import os
+import re
+import socket
+import subprocess
+import time
+
+PORT = int(os.environ["PORT"])
+FULL = "The courthouse is full. Try again later.\n"
+ESTABLISHED = 1
+
+
+class Full(Exception):
+    pass
+
+
+@contextlib.contextmanager
+def small_server(port):
+    with open(f"log{port}", "w") as log:
+        server = subprocess.Popen(
+            [os.environ["PROGRAM"], "--listen", f"127.0.0.1:{port}"],
+            env={**os.environ, "STET_MEMORY": "16M"},
+            stdout=subprocess.PIPE,
+            stderr=log,
+        )
+    try:
+        assert server.stdout.readline().startswith(b"listening on")
+        yield
+        server.terminate()
+        assert server.wait(10) == 0
+    finally:
+        server.kill()
+        with open(f"log{port}") as log:
+            stopped = [line for line in log if line.startswith("task stopped")]
+        assert not stopped, stopped[0]
+
+
+class Client:
+    def __init__(self, port):
+        """Connects as over a poor link, so that the system takes little of what's unread."""
+        self.socket = socket.socket()
+        self.socket.setsockopt(socket.SOL_SOCKET, socket.SO_RCVBUF, 1024)
+        self.socket.setsockopt(socket.IPPROTO_TCP, socket.TCP_MAXSEG, 536)
+        self.socket.settimeout(30)
+        self.socket.connect(("127.0.0.1", port))
+        self.lines = self.socket.makefile(encoding="utf-8")
+        if self.lines.readline() == FULL:
+            self.hang_up()
+            raise Full
+
+    def send(self, line):
+        self.socket.sendall(line.encode() + b"\n")
+
+    def ask(self, line, *words):
+        """Returns what arrives, to the end of the first line that has one of the words."""
+        self.send(line)
+        text = ""
+        for line in self.lines:
+            text += line
+            if any(word in line for word in words):
+                return text
+        raise AssertionError(f"the server hung up before {words}, after: {text}")
+
+    def is_connected(self):
+        return self.socket.getsockopt(socket.IPPROTO_TCP, socket.TCP_INFO, 1)[0] == ESTABLISHED
+
+    def hang_up(self):
+        self.lines.close()
+        self.socket.close()
+
+
+def desert_game(port, number):
+    """Leaves a game of five judges in its last round, and returns the line that resumes it."""
+    ann = Client(port)
+    appointments = "".join(f"appoint magistrate{n:06}\n" for n in range(4))
+    opening = ann.ask(f"join court{number:011} Ann\n{appointments}start", "Pick a case")
+    for _ in range(5):
+        if "Refused" in ann.ask("overturn a plaintiff", "Pick a case", "Overturning costs"):
+            ann.ask("rule a defendant", "Pick a case")
+    ann.hang_up()
+    return re.search(r"reconnect and type `(.*)`", opening)[1]
+
+
+def seat(port, crowd, count):
+    """Adds to the crowd those of `count` newcomers who aren't told that the server is full."""
+    for _ in range(count):
+        with contextlib.suppress(Full):
+            number = len(crowd)
+            crowd.append(Client(port))
+            crowd[-1].ask(f"join annex{number // 5} judge{number % 5}", "joins the court")
+
+
+def keep_busy(crowd):
+    """Has each ask for much and read nothing, and expects them all to stay."""
+    for client in crowd:
+        client.send(f"say {'honk' * 127}\n" * 60 + "rules\n" * 99 + "rules")
+    time.sleep(12)
+    stayed = sum(client.is_connected() for client in crowd)
+    assert stayed == len(crowd), f"only {stayed} of {len(crowd)} stayed"
+    for client in crowd:
+        client.hang_up()
+    time.sleep(1)
+
+
+def crowd_after_games(port):
+    with small_server(port):
+        tickets = [desert_game(port, number) for number in range(1000)]
+        crowd = []
+        seat(port, crowd, 40)
+        print(f"{len(crowd)} were admitted beside {len(tickets)} games")
+        assert len(crowd) >= 5
+        keep_busy(crowd)
+        Client(port).ask(tickets[0], "Pick a case")
+
+
+crowd_after_games(PORT)
