@@ -1,9 +1,10 @@
 #!/usr/bin/env python3
-"""Fills a small server with deserted games and busy connections.
+"""Fills a small server with deserted games and busy connections, in several orders and amounts.
 
 Those who don't fit have to be told so, and the rest have to stay. The test runner sets PROGRAM and
 PORT.
 """
+import concurrent.futures
 import contextlib
 import os
 import re
@@ -108,15 +109,39 @@ def keep_busy(crowd):
     time.sleep(1)
 
 
-def crowd_after_games(port):
+def desert_games(port, count):
+    """Stops early if the server stays full. Returns the lines that resume the games."""
+    tickets, refusals = [], 0
+    while len(tickets) < count and refusals < 5:
+        try:
+            tickets.append(desert_game(port, len(tickets)))
+            refusals = 0
+        except Full:  # The last hang-up may not have been noticed yet.
+            refusals += 1
+            time.sleep(0.1)
+    return tickets
+
+
+def fill(port, early, games):
+    """Seats some people, deserts games and seats more. Returns the numbers of people and games."""
     with small_server(port):
-        tickets = [desert_game(port, number) for number in range(1000)]
         crowd = []
-        seat(port, crowd, 40)
-        print(f"{len(crowd)} were admitted beside {len(tickets)} games")
-        assert len(crowd) >= 5
+        seat(port, crowd, early)
+        assert len(crowd) == early
+        tickets = desert_games(port, games)
+        seat(port, crowd, 40 - early)
         keep_busy(crowd)
-        Client(port).ask(tickets[0], "Pick a case")
+        if tickets:
+            Client(port).ask(tickets[0], "Pick a case")
+        return len(crowd), len(tickets)
 
 
-crowd_after_games(PORT)
+with concurrent.futures.ThreadPoolExecutor(5) as pool:
+    runs = [
+        pool.submit(fill, PORT + offset, early, games)
+        for offset, (early, games) in enumerate([(0, 0), (0, 1000), (0, 500), (16, 1000), (31, 1000)])
+    ]
+no_games, most_games, *others = [run.result() for run in runs]
+print("people and games:", no_games, most_games, *others)
+assert no_games == (32, 0)
+assert most_games[0] >= 5 and most_games[1] == 1000
