@@ -21,6 +21,7 @@ None.
 15. If I ponder a ruling and then make it with `overturn`, on the same turn, its verdict is the one that I was shown.
 16. Pondering tells me nothing of a case that hasn't reached the docket, and nobody else hears that I pondered.
 17. Capitals make no difference to what a command does, except that names and remarks are shown as typed.
+18. Nobody who has been admitted is cut off because deserted games have used up the memory.
 
 ## Other rules that a player would notice
 - There are twice as many villagers as judges, so each is the client of exactly one. Each sues three times and is sued three times, and both parties to a case may be one judge's clients.
@@ -44,7 +45,7 @@ None.
 - A game whose people are all cut off is kept for an hour. If there are over 1,000 of those, the one that has waited longest is closed, even if strangers deserted the rest.
 - A mistyped command is refused, and the connection stays open, since people type these by hand. A remark with control characters is refused.
 - A connection is closed after a line of over 512 bytes, an hour of silence, a minute of not reading what's waiting for it, or falling 64 KB behind. After a burst of 50 lines, it's slowed to 10 a second.
-- The server admits as many connections as fit in its memory at 256 KB each, and tells the rest that it's full.
+- The server admits as many connections as fit in its memory at 256 KB each, and tells the rest that it's full. They may have half of it, and less if they and the games would take over 70%. With 16 MB, that's 32 connections, or about 9 beside 1,000 deserted games. Someone who comes back to resume needs room too.
 - A judge who is 32 KB behind misses remarks, comings and goings until they catch up, and is told so. They still get verdicts, dockets, scores and answers.
 
 ### Magistrates

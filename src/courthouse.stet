@@ -43,6 +43,8 @@ pub fn sweep() {
 
 // ## Visitors
 
+pub fn Courthouse.visitor_count(self) -> Size { @visitors.size() }
+
 pub fn Courthouse.admit(edit self) -> VisitorId {
   @visitors_admitted += 1
   id = VisitorId(@visitors_admitted)

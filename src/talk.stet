@@ -4,6 +4,7 @@ import net
 import rate_limit { Bucket, BucketLimit }
 import shared_state { Tx }
 import tasks
+import server/config
 import server/listener
 import ./courthouse { Courthouse, Shared }
 import ./guide
@@ -19,8 +20,8 @@ const pace = BucketLimit { n: 10, per: 1s, burst: 50 }
 pub const options: listener.Options = listener.Options {
   idle_timeout: 1h,  // A judge may have nothing to type while the others take their turns.
   shutdown_timeout: 4s,
-  // One outbox is filling, one is being sent, and `send` may hold back as much again. The fourth
-  // is for the court, and for room to grow.
+  // One outbox is filling, one is being sent, and `send` may keep a copy of that. The fourth is
+  // for the court, and for room to grow.
   memory_per_connection: 4 * courthouse.max_outbox_size,
 }
 
@@ -31,13 +32,24 @@ fn disconnect(id: VisitorId) {
   shared_state.change(Shared, (house, tx) => house.disconnect(edit tx, id))
 }
 
+// The listener gives connections half of the memory, but deserted games can take more than the
+// rest. Room is kept for all that each visitor may yet need, so later games can't crowd them out.
+fn has_room_for_newcomer() -> Bool {
+  visitors = shared_state.read(Shared, house => house.visitor_count())
+  config.has_memory_for_growth((visitors + 1) * options.memory_per_connection)
+}
+
 pub fn handle_connection(edit connection: listener.Connection) {
+  if not has_room_for_newcomer() { fail listener.EndReason.full }
   visit = Visit { id: shared_state.change(Shared, (house, _) => house.admit()) }
   tell(visit.id, guide.greeting)
   var allowance = Bucket.full(pace, Clock.monotonic())
   loop {
     outbox = shared_state.change(Shared, (house, _) => house.take_outbox(visit.id))
     connection.send(outbox.text)
+
+    // Output that's held back could outlast the visit, and the room kept for it.
+    connection.flush()
     if outbox.is_last { return }
 
     connection.mark_idle()  // A shutdown doesn't wait for a connection that is between commands.
@@ -47,14 +59,13 @@ pub fn handle_connection(edit connection: listener.Connection) {
       () => shared_state.read(Shared, house => house.has_mail(visit.id)),
     ) else continue
 
-    wait_for_allowance(edit connection, edit allowance)
+    wait_for_allowance(edit allowance)
     obey(visit.id, line) catch refused { tell(visit.id, "Refused: {refused.reason}") }
   }
 }
 
-fn wait_for_allowance(edit connection: listener.Connection, edit allowance: Bucket) {
+fn wait_for_allowance(edit allowance: Bucket) {
   while allowance.try_take(pace, Clock.monotonic()) is :wait(delay) {
-    connection.flush()
     if tasks.sleep(delay) is not :woke { fail listener.EndReason.aborted }
   }
 }
