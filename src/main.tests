@@ -868,6 +868,38 @@ test "a judge who is being slowed down isn't cut off when the others all talk at
   })
 }
 
+const too_many_lines = "That's too many lines at once. Good day.\n"
+
+// Sends the lines, and returns all that arrives in this time or until the connection is closed.
+fn send_and_listen(connection: Str, lines: Str, time: Duration) -> Text {
+  write_bytes_until(connection, lines, time, reply => reply.is_closed()).bytes().utf8_lossy()
+}
+
+test "someone who hangs up behind thousands of lines is gone within 70 seconds" {
+  with_server(() => {
+    for judge in ["Ann", "Bob"] { _ = join(judge) }
+    _ = receive("Ann")
+    _ = send("Bob", "\n".repeat(each(5000, 50_000)))
+    close("Bob")
+    wait(68s)
+    expect receive("Ann") == "Judge Bob has left.\n"
+    expect join("Bob").contains("On the bench: Ann, Bob.\n")
+  })
+}
+
+test "a judge who is slowed for a minute is told so and cut off, and can resume" {
+  with_server(() => {
+    ticket = join_for_ticket("Bob")
+    _ = start_game(["Ann", "Cy"])
+    _ = receive("Bob")
+    expect send_and_listen("Bob", "{"\n".repeat(5000)}say unheard\n", 70s) == too_many_lines
+    expect send("Ann", "bench").starts_with(
+      "Judge Bob has been cut off, and their seat is being kept.\nOn the bench: Bob (away), Ann, Cy."
+    )
+    expect send("new", ticket).contains("Judge Bob is back.\n")
+  })
+}
+
 test "an hour of silence ends the connection" {
   with_server(() => {
     _ = join("Ann")
