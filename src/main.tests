@@ -900,6 +900,42 @@ test "a judge who is slowed for a minute is told so and cut off, and can resume"
   })
 }
 
+// After the burst of 50, a minute is enough for 600 lines.
+test "any backlog is over in about a minute: a shorter one is obeyed, and a longer one is dropped" {
+  with_server(() => {
+    for judge in ["Ann", "Bob"] { _ = join(judge) }
+    _ = receive("Ann")
+    wait(5s)
+
+    line = each("\n", "{" ".repeat(127)}\n", "bench\n", "jion\n")
+    count = each(49, 640, 660, 1500)
+    heard = send_and_listen("Bob", "{line.repeat(count)}leave\n", 62s)
+    expect receive("Ann") == "Judge Bob has left.\n"
+    if count < 650 {
+      expect heard.ends_with("You have left the court of garden.\n")
+      expect heard.count("\n") == 1 + if line.is_blank() { 0 } else { count }
+    } else {
+      expect heard.ends_with(too_many_lines) and not heard.contains("You have left")
+    }
+  })
+}
+
+test "a judge who waits for each backlog to be answered is never cut off" {
+  with_server(() => {
+    _ = join("Ann")
+    count = each(1, 45, 500)
+    for _ in 0..1000 / count {
+      reply = write_bytes_until(
+        "Ann",
+        "bench\n".repeat(count),
+        1m,
+        so_far => so_far.bytes().count(byte => byte == '\n') == count,
+      )
+      expect reply.bytes().utf8_lossy() == "On the bench: Ann.\n".repeat(count)
+    }
+  })
+}
+
 test "an hour of silence ends the connection" {
   with_server(() => {
     _ = join("Ann")
