@@ -44,7 +44,8 @@ None.
 - Resuming closes the connection that had the seat. A wrong key closes your own.
 - A game whose people are all cut off is kept for an hour. If there are over 1,000 of those, the one that has waited longest is closed, even if strangers deserted the rest.
 - A mistyped command is refused, and the connection stays open, since people type these by hand. A remark with control characters is refused.
-- A connection is closed after a line of over 512 bytes, an hour of silence, a minute of not reading what's waiting for it, or falling 64 KB behind. After a burst of 50 lines, it's slowed to 10 a second.
+- A connection is closed after a line of over 512 bytes, an hour of silence, a minute of not reading what's waiting for it, or falling 64 KB behind.
+- Being slowed has a break whenever a line has no more input behind it, or the connection has saved up a whole burst again. So a client that waits for its answers is never closed for too many lines.
 - The server admits as many connections as fit in its memory at 256 KB each, and tells the rest that it's full. They may have half of it, and less if they and the games would take over 70%. With 16 MB, that's 32 connections, or about 9 beside 1,000 deserted games. Someone who comes back to resume needs room too.
 - A judge who is 32 KB behind misses remarks, comings and goings until they catch up, and is told so. They still get verdicts, dockets, scores and answers.
 

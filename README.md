@@ -58,6 +58,9 @@ Ties go to the most reputation, then the earliest letter, then the plaintiff. A 
 | `resume COURT KEY` | Returns you to a game after you're cut off. You get the key when you join |
 | `rules`, `help`, `quit` | Explain the game, list the commands, or hang up |
 
+## Floods
+After a burst of 50 lines, your connection is slowed to 10 a second. Once it has been slowed for a minute without a break, which takes over 650 lines at once, you're told "That's too many lines at once. Good day." It's then closed as if you had hung up, and its remaining lines are dropped. A shorter backlog is obeyed in full, even if you've finished sending.
+
 ## What's proved
 Each proof is about a command that runs to its end. One that panics is dropped, and changes nothing.
 
@@ -116,7 +119,7 @@ That a connection is in its court once, that a judge who rules has a seat in the
 - That magistrates keep no court open.
 - How long a seat or a deserted court is kept after a game or a hang-up, and the server's limits.
 
-The tests in src/main.tests run the server on a simulated network, including players who act at once. One follows the clients and keys through leaving, resuming and a second game. test/run.py plays 60 games at once on the built server, and checks the citations, refusals, reversals, records, scores and every ruling that could be pondered against a referee of its own, and that the games were dealt differently. In 60 more, with up to four magistrates, the referee checks each of their choices. test/crowd.py fills a small server with connections that never read, and checks that it doesn't run out of memory. test/deserted.py does so with deserted games as well, made before or after the people arrive, and checks that everyone who's admitted stays.
+The tests in src/main.tests run the server on a simulated network, including players who act at once. One follows the clients and keys through leaving, resuming and a second game. test/run.py plays 60 games at once on the built server, and checks the citations, refusals, reversals, records, scores and every ruling that could be pondered against a referee of its own, and that the games were dealt differently. In 60 more, with up to four magistrates, the referee checks each of their choices. test/crowd.py fills a small server with connections that never read, and checks that it doesn't run out of memory. test/deserted.py does so with deserted games as well, made before or after the people arrive, and checks that everyone who's admitted stays. slow/floods.py, which is run by hand, floods the built server over real sockets and waits out its limits.
 
 ## The code
 | In src/ | Has |

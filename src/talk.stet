@@ -17,6 +17,9 @@ const max_line_size = 512
 // chatter.
 const pace = BucketLimit { n: 10, per: 1s, burst: 50 }
 
+// A hang-up can't be seen until the lines before it have been read, so a backlog has to end.
+const max_time_slowed = 1m
+
 pub const options: listener.Options = listener.Options {
   idle_timeout: 1h,  // A judge may have nothing to type while the others take their turns.
   shutdown_timeout: 4s,
@@ -43,7 +46,7 @@ pub fn handle_connection(edit connection: listener.Connection) {
   if not has_room_for_newcomer() { fail listener.EndReason.full }
   visit = Visit { id: shared_state.change(Shared, (house, _) => house.admit()) }
   tell(visit.id, guide.greeting)
-  var allowance = Bucket.full(pace, Clock.monotonic())
+  var pacer = Pacer { turns: Bucket.full(pace, Clock.monotonic()) }
   loop {
     outbox = shared_state.change(Shared, (house, _) => house.take_outbox(visit.id))
     connection.send(outbox.text)
@@ -59,19 +62,51 @@ pub fn handle_connection(edit connection: listener.Connection) {
       () => shared_state.read(Shared, house => house.has_mail(visit.id)),
     ) else continue
 
-    wait_for_allowance(edit allowance)
+    if not pacer.wait_for_turn() {
+      dismiss(visit.id, "That's too many lines at once. Good day.")
+      continue
+    }
+
+    if pacer.slowed_since is not none and not has_more_input(edit connection, visit.id) {
+      pacer.slowed_since = none
+    }
+
     obey(visit.id, line) catch refused { tell(visit.id, "Refused: {refused.reason}") }
   }
 }
 
-fn wait_for_allowance(edit allowance: Bucket) {
-  while allowance.try_take(pace, Clock.monotonic()) is :wait(delay) {
+// Being slowed has a break when no more input is waiting, or when a whole burst has been saved up.
+// One line that needn't wait isn't a break, since the server may only have woken late.
+type Pacer { turns: Bucket, slowed_since: MonotonicTime? = none }
+
+// Returns false if the connection has been slowed for too long.
+fn Pacer.wait_for_turn(edit self) -> Bool {
+  if @turns.is_full(pace, Clock.monotonic()) { @slowed_since = none }
+  while @turns.try_take(pace, Clock.monotonic()) is :wait(delay) {
+    since = @slowed_since else Clock.monotonic()
+    if Clock.monotonic() - since >= max_time_slowed { return false }
+    @slowed_since = since
     if tasks.sleep(delay) is not :woke { fail listener.EndReason.aborted }
   }
+
+  true
+}
+
+// Looks without waiting. If the peer has gone, the next read finds that, after this line is obeyed.
+fn has_more_input(edit connection: listener.Connection, id: VisitorId) -> Bool {
+  found = connection.wait_for_input_or(courthouse.bell(id), 0s, () => false) catch _ {
+    return false
+  }
+
+  found is :input
 }
 
 fn tell(id: VisitorId, text: Str) {
   shared_state.change(Shared, (house, tx) => house.tell(edit tx, id, text))
+}
+
+fn dismiss(id: VisitorId, text: Str) {
+  shared_state.change(Shared, (house, tx) => house.dismiss(edit tx, id, text))
 }
 
 fn obey(id: VisitorId, line: [u8]) {

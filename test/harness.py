@@ -1,0 +1,67 @@
+"""What the scripts share: a server to run, and clients for it. The test runner sets PROGRAM."""
+import contextlib
+import os
+import socket
+import subprocess
+
+FULL = "The courthouse is full. Try again later.\n"
+ESTABLISHED = 1
+
+
+class Full(Exception):
+    pass
+
+
+@contextlib.contextmanager
+def small_server(port):
+    with open(f"log{port}", "w") as log:
+        server = subprocess.Popen(
+            [os.environ["PROGRAM"], "--listen", f"127.0.0.1:{port}"],
+            env={**os.environ, "STET_MEMORY": "16M"},
+            stdout=subprocess.PIPE,
+            stderr=log,
+        )
+    try:
+        assert server.stdout.readline().startswith(b"listening on")
+        yield
+        server.terminate()
+        assert server.wait(10) == 0
+    finally:
+        server.kill()
+        with open(f"log{port}") as log:
+            stopped = [line for line in log if line.startswith("task stopped")]
+        assert not stopped, stopped[0]
+
+
+class Client:
+    def __init__(self, port):
+        """Connects as over a poor link, so that the system takes little of what's unread."""
+        self.socket = socket.socket()
+        self.socket.setsockopt(socket.SOL_SOCKET, socket.SO_RCVBUF, 1024)
+        self.socket.setsockopt(socket.IPPROTO_TCP, socket.TCP_MAXSEG, 536)
+        self.socket.settimeout(30)
+        self.socket.connect(("127.0.0.1", port))
+        self.lines = self.socket.makefile(encoding="utf-8")
+        if self.lines.readline() == FULL:
+            self.hang_up()
+            raise Full
+
+    def send(self, line):
+        self.socket.sendall(line.encode() + b"\n")
+
+    def ask(self, line, *words):
+        """Returns what arrives, to the end of the first line that has one of the words."""
+        self.send(line)
+        text = ""
+        for line in self.lines:
+            text += line
+            if any(word in line for word in words):
+                return text
+        raise AssertionError(f"the server hung up before {words}, after: {text}")
+
+    def is_connected(self):
+        return self.socket.getsockopt(socket.IPPROTO_TCP, socket.TCP_INFO, 1)[0] == ESTABLISHED
+
+    def hang_up(self):
+        self.lines.close()
+        self.socket.close()
