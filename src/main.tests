@@ -837,7 +837,8 @@ test "a flood is slowed down, and a connection that has stopped reading is close
   })
 }
 
-const longest_remarks = "say {"honk".repeat(127)}\n".repeat(45)
+const long_remark = "honk".repeat(127)
+const longest_remarks = "say {long_remark}\n".repeat(45)
 
 test "a rival who floods the court from one new connection after another cuts nobody off" {
   with_server(() => {
@@ -849,6 +850,87 @@ test "a rival who floods the court from one new connection after another cuts no
 
     expect receive("Bo").count("You're behind, and have missed some remarks") == 1
     expect send("Bo", "bench").contains("On the bench: Ann, Bo, Cy.\n")
+  })
+}
+
+const too_noisy = "The court is too noisy, so you have missed some remarks, comings or goings.\n"
+
+// Starts a game that has been quiet for a minute. Returns the judges in the order of their turns,
+// and the line that resumes the first one's seat.
+fn start_quiet_game() -> (Text, Text, Text, Text) {
+  tickets = Map.of(["Ann", "Bob", "Cy"], judge => ("{judge}", join_for_ticket(judge)))
+  opening = send("Ann", "start")
+  order = between(opening, "in this order: ", ".").split_text(", ").map(name => "{name}")
+  for judge in order { _ = receive(judge) }
+  wait(1m)
+  (order[0], order[1], order[2], tickets[order[0]])
+}
+
+test "each judge hears the others' remarks up to an allowance, and all of their own" {
+  with_server(() => {
+    (first, second, third, _) = start_quiet_game()
+    from_first = "{first} says: {long_remark}\n"
+    expect send(first, longest_remarks) == from_first.repeat(45)
+    for judge in [second, third] { expect receive(judge) == from_first.repeat(31) + too_noisy }
+
+    from_second = "{second} says: {long_remark}\n"
+    expect send(second, "say {long_remark}") == from_second
+    expect receive(first) == from_second and receive(third) == ""
+
+    wait(11s)
+    expect send(first, "say {long_remark}") == from_first
+    for judge in [second, third] { expect receive(judge) == from_first }
+  })
+}
+
+test "after any flood, a judge who reads 2,000 bytes a second sees their turn within 15 seconds" {
+  with_server(() => {
+    (first, second, _, ticket) = start_quiet_game()
+    var rival = "{first}", heard = ""
+    (connections, lines) =
+      each((20, "{ticket}\n{longest_remarks}"), (1, "{ticket}\n"), (3000, "{ticket}\n"))
+    for i in 0..connections {
+      if i > 0 { close(rival) }
+      rival = "rival{i}"
+      _ = write_bytes_until(rival, lines, 1s, reply => reply.bytes().contains("Your turn"))
+      if i % 100 == 99 { heard += receive(second) }
+    }
+
+    if connections == 1 {
+      for _ in 0..20 { _ = write_bytes(rival, longest_remarks, 10s) }
+    }
+
+    _ = send(rival, "rule a plaintiff")
+    heard += receive(second)
+    expect heard.contains("\nJudge {first} finds for") and heard.contains("\nYour turn.")
+    expect heard.size <= 15 * 2000
+  })
+}
+
+test "a judge who reads nothing through 9,000 remarks and 75 seconds stays connected" {
+  with_server(() => {
+    (_, second, _, ticket) = start_quiet_game()
+    for i in 0..200 { _ = send("rival{i}", "{ticket}\n{longest_remarks}") }
+    wait(75s)
+    _ = receive(second)
+    expect send(second, "bench").starts_with("On the bench: Ann, Bob, Cy.\n")
+  })
+}
+
+test "half an hour of ordinary talk is heard in full" {
+  with_server(() => {
+    (first, second, third, _) = start_quiet_game()
+    judges = [first, second, third]
+    remark = "x".repeat(60)
+    var heard: List<Text> = ["", "", ""]
+    for _ in 0..360 {
+      started = checkpoint().at
+      for at, judge in judges { heard[at] += send(judge, "say {remark}") }
+      wait(5s - Duration.from_ms(checkpoint().at - started))
+    }
+
+    round = judges.map(judge => "{judge} says: {remark}\n").join("")
+    for at, judge in judges { expect heard[at] + receive(judge) == round.repeat(360) }
   })
 }
 
