@@ -1,4 +1,4 @@
-import ./protocol { Finding }
+import ./protocol { Finding, Page }
 
 // Three judges start a game, and are all cut off.
 fn Courthouse.abandon_game(edit self, name: Name) {
@@ -131,6 +131,82 @@ test "nothing that the others do over and over in an instant cuts off a judge wh
   }
 
   expect not house.take_outbox(victim).is_last
+}
+
+// What a visitor would be shown if they asked now, or nothing if they'd be refused.
+fn Courthouse.peek(self, id: VisitorId, page: Page) -> Text {
+  var draft = copy self, tx = Tx.for_test()
+  _ = draft.take_outbox(id)
+  draft.act(edit tx, id, :show(page)) catch _ { return "" }
+  draft.take_outbox(id).text
+}
+
+// This goes by the words, and not by how the court has marked them.
+fn size_of_chatter(mail: Str) -> Int {
+  signs = [
+    " says: ",
+    " joins the court",
+    " is appointed",
+    "A game takes",
+    "when everyone is here",
+    " steps down",
+    " has left",
+    " has been cut off",
+    " is back",
+  ]
+
+  mail.lines().sum(line => if signs.any(sign => line.contains(sign)) { line.size + 1 } else { 0 })
+}
+
+type Pause = Int where 0 <= it <= 20
+
+test "however others talk, come and go, I get no more than my allowance, and all of the game" (
+  routine: Routine,
+  is_playing: Bool,
+  pause_seconds: Pause,
+) {
+  var house = Courthouse {}
+  var players = Players(edit house)
+  players.play(edit house, [(1, :join), (2, :join), (3, :join), (0, :join)])
+  if is_playing { players.play(edit house, [(0, :start)]) }
+
+  // I'm player 0. The others begin by using up nearly all of my allowance.
+  me = players.ids[0]
+  var allowance = 16_384
+  for round in 0..12 {
+    moves: List<(Player, Move)> = if round == 0 { List.filled(31, (1, :say)) } else { routine }
+    for (player, move) in moves {
+      if player == 0 {
+        if move is :reconnect | :wait { continue }
+        if house.try_move(edit players.ids[0], "judge0", players.keys, move) {
+          answer = house.take_outbox(me)
+          if answer.is_last { return }
+          expect answer.text != "" and not answer.text.contains("you have missed")
+        }
+
+        continue
+      }
+
+      docket = house.peek(me, :docket)
+      rulings = house.peek(me, :record).count("won by")
+      players.play(edit house, [(player, move)])
+      outbox = house.take_outbox(me)
+      if outbox.is_last { return }  // Someone has used my key.
+
+      if move is :wait { allowance = 16_384 }
+      allowance -= size_of_chatter(outbox.text)
+      expect allowance >= 0
+
+      if house.peek(me, :docket) != docket {
+        earlier = if move is :start { 0 } else { rulings }
+        expect outbox.text.count("Entered:") == house.peek(me, :record).count("won by") - earlier
+        expect outbox.text.ends_with(house.peek(me, :docket))
+      }
+    }
+
+    _ = tasks.sleep(1s * pause_seconds)
+    allowance = min(allowance + 50 * pause_seconds, 16_384)
+  }
 }
 
 test "a judge who is behind misses appointments and dismissals" {
