@@ -1,7 +1,7 @@
 # Notes
 
 ## Open questions about the spec
-None.
+- Is it a break in being slowed when a client waits for its answers before it sends more? For now it is. So 900 remarks from one connection are all made if they come in batches, and a ruling after them is too. Sent all at once, they close the connection after 650, and the ruling is dropped.
 
 ## Rules that must always hold
 1. No two standing rulings ever demand opposite results for the same case.
@@ -13,7 +13,7 @@ None.
 7. My score is the number of standing rulings that my clients won.
 8. Nobody else is told my key, and nobody takes my seat in a game without it.
 9. My clients are drawn afresh for each game, apart from the order of turns and the cases.
-10. Nobody can have me cut off by talking, or by coming and going. Appointing and dismissing magistrates count as that.
+10. Nobody can have me cut off by talking, or by coming and going. Appointing and dismissing magistrates count as that. README.md says where this stops, for a client that stays paused.
 11. A magistrate obeys precedent and pays exactly as I do. It takes only its own turns, and a game never waits for one.
 12. A magistrate never cheats. Its choice depends only on its temper, its own clients and what every judge can see, and never on others' clients or on cases that haven't reached the docket.
 13. Until the game ends, a magistrate's clients show only through the rulings that it chooses.
@@ -22,6 +22,7 @@ None.
 16. Pondering tells me nothing of a case that hasn't reached the docket, and nobody else hears that I pondered.
 17. Capitals make no difference to what a command does, except that names and remarks are shown as typed.
 18. Nobody who has been admitted is cut off because deserted games have used up the memory.
+19. However others talk, come and go, I'm sent no more of it than my allowance, and it never costs me a verdict, a docket, the scores or an answer.
 
 ## Other rules that a player would notice
 - There are twice as many villagers as judges, so each is the client of exactly one. Each sues three times and is sued three times, and both parties to a case may be one judge's clients.
@@ -47,7 +48,9 @@ None.
 - A connection is closed after a line of over 512 bytes, an hour of silence, a minute of not reading what's waiting for it, or falling 64 KB behind.
 - Being slowed has a break whenever a line has no more input behind it, or the connection has saved up a whole burst again. So a client that waits for its answers is never closed for too many lines.
 - The server admits as many connections as fit in its memory at 256 KB each, and tells the rest that it's full. They may have half of it, and less if they and the games would take over 70%. With 16 MB, that's 32 connections, or about 9 beside 1,000 deserted games. Someone who comes back to resume needs room too.
-- A judge who is 32 KB behind misses remarks, comings and goings until they catch up, and is told so. They still get verdicts, dockets, scores and answers.
+- A judge who is 32 KB behind misses others' remarks, comings and goings until they catch up, and is told that they're behind. Those cost none of their allowance. They still get verdicts, dockets, scores and answers, which include their own remarks.
+- A message costs the allowance its bytes and its newlines. The notice of noise is free, and a new connection has a new allowance, even if it resumes a seat.
+- When a judge leaves on their turn, "Judge Bob has left." counts against the allowance, and the clerk's verdict doesn't.
 
 ### Magistrates
 - An appointment has the refusals of a join, in the same order: a game in progress, a full bench, a name in use. A magistrate has no key.

@@ -59,6 +59,13 @@ Ties go to the most reputation, then the earliest letter, then the plaintiff. A 
 | `rules`, `help`, `quit` | Explain the game, list the commands, or hang up |
 
 ## Floods
+Each connection has an allowance for other people's remarks, comings and goings, which include appointing and dismissing magistrates. It starts at 16 KB, and refills at 50 bytes a second, up to 16 KB. A message that doesn't fit is dropped whole, and costs nothing. You're then told, at most once a minute, "The court is too noisy, so you have missed some remarks, comings or goings." Verdicts, dockets, scores and whatever your own commands cause never count against it, and it never drops them.
+
+The server can't know how much you've read, so there are things that the allowance can't promise:
+- **That you see your turn in time, however slowly you read.** 16 KB of talk can still be ahead of it. That's 8 seconds at 2,000 bytes a second, and all of your two minutes at about 140.
+- **That you can pause for ever.** Talk still arrives at 3 KB a minute. Once the network will hold no more, a minute of not reading closes your connection, as does falling 64 KB behind. In a game, you can then `resume`.
+- **That you hear everyone.** One noisy judge uses up your allowance for all the others too, however fast you read. `bench` always says who is there.
+
 After a burst of 50 lines, your connection is slowed to 10 a second. Once it has been slowed for a minute without a break, which takes over 650 lines at once, you're told "That's too many lines at once. Good day." It's then closed as if you had hung up, and its remaining lines are dropped. A shorter backlog is obeyed in full, even if you've finished sending.
 
 ## What's proved
@@ -103,7 +110,7 @@ Several rules below say exactly when a command is refused. That's proved of the 
 ## Where the proofs stop
 They end with the messages that a court writes, each addressed to a connection. Beyond that, it's proved that each message is queued once and in order, in that connection's outbox if there's room, and in no other.
 
-Chatter, which is remarks, comings and goings, never cuts you off by filling your outbox. But a flood of it can still cut you off if your client then reads nothing for a minute.
+Chatter, which is remarks, comings and goings, is the exception when it's someone else's. It's proved to be queued exactly when there's room and it fits your allowance, to be charged for then, and never to cut you off by filling your outbox. No other message is charged for, or dropped by the allowance.
 
 Nothing is proved about how long a reply takes, or how hard the shuffles are to guess.
 
@@ -112,12 +119,12 @@ The proof of secrecy goes through a court's methods one by one. The compiler sto
 That a connection is in its court once, that a judge who rules has a seat in the game, and that a magistrate has a ruling to choose, are checked at run time.
 
 ## What's only tested
-- Reading commands, and the rest of the wording: the docket's citations, the record, the standings, the clerk's verdicts and the announcement of the scores. That a text cites no other rulings than the right ones is only tested too.
+- Reading commands in any capitals, and the rest of the wording: the docket's citations, the record, the standings, the clerk's verdicts and the announcement of the scores. That a text cites no other rulings than the right ones is only tested too.
 - Matching a connection to its court, announcing each verdict, handing a court's messages on for delivery, and writing an outbox to its own socket.
-- That remarks, comings and goings, including magistrates', are marked as chatter.
+- That remarks, comings and goings, including magistrates', are marked as chatter, and with who caused them. That an allowance starts full and lasts as long as its connection, and when you're told of the noise.
 - The deal: that each villager is one judge's client and has the same number of cases, and that orders of turns and pairs of clients come up about equally often.
 - That magistrates keep no court open.
-- How long a seat or a deserted court is kept after a game or a hang-up, and the server's limits.
+- How long a seat or a deserted court is kept after a game or a hang-up, and the server's limits, including those on lines and memory.
 
 The tests in src/main.tests run the server on a simulated network, including players who act at once. One follows the clients and keys through leaving, resuming and a second game. test/run.py plays 60 games at once on the built server, and checks the citations, refusals, reversals, records, scores and every ruling that could be pondered against a referee of its own, and that the games were dealt differently. In 60 more, with up to four magistrates, the referee checks each of their choices. test/crowd.py fills a small server with connections that never read, and checks that it doesn't run out of memory. test/deserted.py does so with deserted games as well, made before or after the people arrive, and checks that everyone who's admitted stays. slow/floods.py, which is run by hand, floods the built server over real sockets and waits out its limits.
 

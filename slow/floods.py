@@ -7,6 +7,7 @@ path of tmp/main and PORT to a free port.
 import concurrent.futures
 import os
 import pathlib
+import re
 import socket
 import struct
 import sys
@@ -14,9 +15,10 @@ import threading
 import time
 
 sys.path.insert(0, str(pathlib.Path(__file__).parent.parent / "test"))
-from harness import Client, small_server
+from harness import Client, server
 
 PORT = int(os.environ["PORT"])
+LONG_REMARK = f"say {'honk' * 127}\n"
 
 
 def join(court, name):
@@ -66,7 +68,49 @@ def wait_for_each_answer(court):
         assert ann.ask("bench", "\n") == "On the bench: Ann.\n"
 
 
+def start_game(court):
+    """Returns the judges in the order of their turns, and the line that resumes the first's seat."""
+    judges, tickets = {name: Client(PORT) for name in ["Ann", "Bob", "Cy"]}, {}
+    for name, judge in judges.items():
+        tickets[name] = re.search("type `(.*)`", judge.ask(f"join {court} {name}", "joins"))[1]
+    order = re.search(r"order: (.*)\.", judge.ask("start", "All rise"))[1].split(", ")
+    return [judges[name] for name in order], tickets[order[0]]
+
+
+def flood_by_resuming(ticket, times, remarks):
+    """Returns the connection that's left in the seat."""
+    for _ in range(times):
+        rival = Client(PORT)
+        rival.ask(f"{ticket}\n{LONG_REMARK * remarks}clients", "Pick a case")
+        rival.ask("", "Your secret clients")
+    return rival
+
+
+def rule_before_slow_reader(court, times, remarks):
+    (rival, reader, _), ticket = start_game(court)
+    if times:
+        rival = flood_by_resuming(ticket, times, remarks)
+    else:
+        for _ in range(20):
+            rival.ask(f"{LONG_REMARK * remarks}bench", "Standing wins")
+    rival.send("rule a plaintiff")
+    heard = reader.ask("", "Your turn")
+    assert " finds for " in heard and len(heard) <= 15 * 2000, len(heard)
+
+
+def flood_paused_reader(court):
+    (_, reader, _), ticket = start_game(court)
+    rival = flood_by_resuming(ticket, 200, 45)
+    time.sleep(75)
+    assert "On the bench: Ann, Bob, Cy.\n" in reader.ask("bench", "Standing wins").split("noisy")[-1]
+    rival.hang_up()
+
+
 CASES = [
+    (rule_before_slow_reader, 20, 45),
+    (rule_before_slow_reader, 3000, 0),
+    (rule_before_slow_reader, 0, 45),
+    (flood_paused_reader,),
     (hang_up_behind_backlog, 5000),
     (hang_up_behind_backlog, 50_000),
     (stay_behind_backlog, "\n"),
@@ -76,7 +120,7 @@ CASES = [
     (wait_for_each_answer,),
 ]
 
-with small_server(PORT), concurrent.futures.ThreadPoolExecutor(len(CASES)) as pool:
+with server(PORT, memory="1G"), concurrent.futures.ThreadPoolExecutor(len(CASES)) as pool:
     runs = [pool.submit(case, f"court{n}", *rest) for n, (case, *rest) in enumerate(CASES)]
     for run in runs:
         run.result()

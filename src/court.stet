@@ -285,8 +285,8 @@ pub fn Court.leave(edit self, visitor: VisitorId, now: MonotonicTime) -> List<Le
   claim every member in old @members { @members.has(member) == (member.visitor() != visitor) }
 
   member = @members.remove(@position_of(visitor))
-  farewell = "Judge {member.name} has left."
-  if @is_servers_turn() { @call_next_case(farewell, now) } else { @chatter(farewell) }
+  farewells = @chatter("Judge {member.name} has left.")
+  if @is_servers_turn() { farewells + @call_next_case("", now) } else { farewells }
 }
 
 pub fn Court.disconnect(edit self, visitor: VisitorId, now: MonotonicTime) -> List<Letter> {
@@ -527,7 +527,7 @@ fn Court.is_servers_turn(self) -> Bool {
   @session is some(latest) and latest.game.waits_for_other(@people())
 }
 
-// Announces the news, and goes on to the next person's turn.
+// Announces the news, if there is any, and goes on to the next person's turn.
 fn Court.call_next_case(edit self, news: Str, now: MonotonicTime) -> List<Letter> {
   claim identical(self, Court { ..old self, session: @session, turn_began: now })
   claim old @session is some(earlier)
@@ -584,6 +584,7 @@ fn Court.next_case_letters(self, news: Str, verdicts: [Text]) -> List<Letter> {
 }
 
 fn bulletin(news: Str, verdicts: [Text]) -> Text {
+  if news.is_empty() { return verdicts.join("\n") }
   news + verdicts.map(verdict => "\n{verdict}").join("")
 }
 

@@ -1,5 +1,6 @@
 // The state that all connections share: the courts, and what each visitor has yet to be sent.
 // A change runs on a draft, so one that's refused or panics leaves the state as it was.
+import rate_limit { Bucket, BucketLimit }
 import shared_state { SharedState, Table, Tx }
 import tasks
 import ./court { Court }
@@ -12,10 +13,20 @@ const max_deserted_courts = 1000       // The others are limited by the number o
 const deserted_court_life = 1h
 const mail_arrived = tasks.Notify.new()
 
+// The bytes of others' chatter that a visitor is sent. An outbox's size can't limit that, since the
+// network takes far more than has been read.
+const chatter_allowance = BucketLimit { n: 50, per: 1s, burst: 16 << 10 }
+const time_between_noise_notices = 1m
+
 // If `is_last` is set, the connection ends after this text.
 pub data Outbox { text: Text = "", is_last: Bool = false, has_missed_chatter: Bool = false }
 
-data Visitor { court: Name? = none, outbox: Outbox = Outbox {} }
+data Visitor {
+  court: Name? = none,
+  outbox: Outbox = Outbox {},
+  allowance: Bucket,
+  told_of_noise_at: MonotonicTime? = none,
+}
 
 pub type Courthouse {
   courts: Table<Name, Court> = Table(),
@@ -48,13 +59,13 @@ pub fn Courthouse.visitor_count(self) -> Size { @visitors.size() }
 pub fn Courthouse.admit(edit self) -> VisitorId {
   @visitors_admitted += 1
   id = VisitorId(@visitors_admitted)
-  @visitors.put(id, Visitor {})
+  @visitors.put(id, Visitor { allowance: Bucket.full(chatter_allowance, Clock.monotonic()) })
   id
 }
 
 pub fn Courthouse.disconnect(edit self, edit tx: Tx, id: VisitorId) {
   if @visitors.at_to_edit(id).court.take() is some(name) {
-    @deliver(edit tx, @courts.at_to_edit(name).disconnect(id, Clock.monotonic()))
+    @deliver(edit tx, id, @courts.at_to_edit(name).disconnect(id, Clock.monotonic()))
     @note_departure(name)
   }
 
@@ -68,7 +79,7 @@ pub fn Courthouse.join(edit self, edit tx: Tx, id: VisitorId, name: Name, judge:
   @check_not_seated(id)
   letters = @courts.get_or_insert(name, Court(name, Clock.monotonic())).join(id, judge)
   @seat(id, name)
-  @deliver(edit tx, letters)
+  @deliver(edit tx, id, letters)
 }
 
 // A wrong key ends the connection.
@@ -85,7 +96,7 @@ pub fn Courthouse.resume(edit self, edit tx: Tx, id: VisitorId, name: Name, key:
   }
 
   @seat(id, name)
-  @deliver(edit tx, resumption.letters)
+  @deliver(edit tx, id, resumption.letters)
 }
 
 fn Courthouse.seat(edit self, id: VisitorId, name: Name) {
@@ -96,7 +107,7 @@ fn Courthouse.seat(edit self, id: VisitorId, name: Name) {
 pub fn Courthouse.leave(edit self, edit tx: Tx, id: VisitorId) {
   name = @court_of(id)
   @visitors.at_to_edit(id).court = none
-  @deliver(edit tx, @courts.at_to_edit(name).leave(id, Clock.monotonic()))
+  @deliver(edit tx, id, @courts.at_to_edit(name).leave(id, Clock.monotonic()))
   @note_departure(name)
   @tell(edit tx, id, "You have left the court of {name}.")
 }
@@ -113,7 +124,7 @@ pub fn Courthouse.act(edit self, edit tx: Tx, id: VisitorId, action: Action) {
   claim before Court.act(_, visitor, asked, _) { visitor == id and asked == action }
 
   name = @court_of(id)
-  @deliver(edit tx, @courts.at_to_edit(name).act(id, action, Clock.monotonic()))
+  @deliver(edit tx, id, @courts.at_to_edit(name).act(id, action, Clock.monotonic()))
 }
 
 // ## Closing courts
@@ -143,6 +154,9 @@ fn Courthouse.close(edit self, name: Name) {
 
 // ## Mail
 
+const behind = "You're behind, and have missed some remarks, comings or goings.\n"
+const too_noisy = "The court is too noisy, so you have missed some remarks, comings or goings.\n"
+
 // Wakes a visitor's task when there's something in their outbox.
 pub fn bell(id: VisitorId) -> tasks.Notify { mail_arrived.derive(Int(id)) }
 
@@ -153,41 +167,66 @@ pub fn Courthouse.take_outbox(edit self, id: VisitorId) -> Outbox {
 }
 
 pub fn Courthouse.tell(edit self, edit tx: Tx, id: VisitorId, text: Str) {
-  @post(edit tx, Letter { to: id, text })
+  @post(edit tx, id, Letter { to: id, text }, Clock.monotonic())
 }
 
-fn Courthouse.post(edit self, edit tx: Tx, letter: Letter) {
-  // Only this visitor is told, and they are unless they've been dismissed or are too far behind.
+// `sender` is the visitor whose command or hang-up the letter comes of.
+fn Courthouse.post(edit self, edit tx: Tx, sender: VisitorId, letter: Letter, now: MonotonicTime) {
   claim every other: VisitorId {
     if other != letter.to { @visitors.get(other) == (old @visitors).get(other) }
   }
 
+  // This visitor is told, unless they've been dismissed or are too far behind, or it's another's
+  // chatter and doesn't fit their allowance. Only such chatter is charged, and it cuts nobody off.
   claim if (old @visitors).get(letter.to) is some(was) and not was.outbox.is_last {
-    spec room = if letter.kind is :business { 64 << 10 } else { 32 << 10 }
+    spec counts = letter.kind is :chatter and sender != letter.to
+    spec has_room = was.outbox.text.size + letter.text.size
+      <= if counts { 32 << 10 } else { 64 << 10 }
+    spec limit = BucketLimit { n: 50, per: 1s, burst: 16 << 10 }
+    spec cost = letter.text.size + 1
 
-    @visitors.get(letter.to) is some(now)
-      and if was.outbox.text.size + letter.text.size <= room {
-        not now.outbox.is_last and now.outbox.text == was.outbox.text + letter.text + "\n"
+    @visitors.get(letter.to) is some(later)
+      and if has_room and (not counts or cost <= was.allowance.remaining(limit, now)) {
+        not later.outbox.is_last and later.outbox.text == was.outbox.text + letter.text + "\n"
+      } else if counts {
+        not later.outbox.is_last
+          and (later.outbox.text == was.outbox.text
+            or later.outbox.text == was.outbox.text + if has_room { too_noisy } else { behind })
       } else {
-        now.outbox.is_last == (letter.kind is :business)
+        later.outbox.is_last
+      }
+      and if has_room and counts {
+        later.allowance.is_after_take(was.allowance, limit, now, cost)
+      } else {
+        later.allowance == was.allowance
       }
   }
 
-  edit outbox = @visitors.at_to_edit(letter.to).outbox
-  if outbox.is_last { return }
-  size = outbox.text.size + letter.text.size
-  if letter.kind is :chatter and size > max_size_for_chatter {
-    if outbox.has_missed_chatter { return }
-    outbox.has_missed_chatter = true
-    outbox.text.add("You're behind, and have missed some remarks, comings or goings.\n")
+  edit visitor = @visitors.at_to_edit(letter.to)
+  if visitor.outbox.is_last { return }
+  size = visitor.outbox.text.size + letter.text.size
+  is_others_chatter = letter.kind is :chatter and sender != letter.to
+  if is_others_chatter and size > max_size_for_chatter {
+    if visitor.outbox.has_missed_chatter { return }
+    visitor.outbox.has_missed_chatter = true
+    visitor.outbox.text.add(behind)
+  } else if is_others_chatter and not try_spend(edit visitor.allowance, letter.text.size + 1, now) {
+    if visitor.told_of_noise_at is some(then) and now - then < time_between_noise_notices { return }
+    visitor.told_of_noise_at = now
+    visitor.outbox.text.add(too_noisy)
   } else if size > max_outbox_size {
-    outbox.is_last = true
-    outbox.text.add("You fell too far behind.\n")
+    visitor.outbox.is_last = true
+    visitor.outbox.text.add("You fell too far behind.\n")
   } else {
-    outbox.text.add("{letter.text}\n")
+    visitor.outbox.text.add("{letter.text}\n")
   }
 
   tx.wake_all(bell(letter.to))
+}
+
+// Spends nothing if the bytes don't fit, as more than a whole allowance never would.
+fn try_spend(edit allowance: Bucket, bytes: Int, now: MonotonicTime) -> Bool {
+  (allowance.try_take_many(chatter_allowance, now, bytes) catch _ { return false }) is :allowed
 }
 
 // Tells a visitor one last thing, after which their connection ends.
@@ -196,10 +235,14 @@ pub fn Courthouse.dismiss(edit self, edit tx: Tx, id: VisitorId, text: Str) {
   @visitors.at_to_edit(id).outbox.is_last = true
 }
 
-fn Courthouse.deliver(edit self, edit tx: Tx, letters: [Letter]) {
+fn Courthouse.deliver(edit self, edit tx: Tx, sender: VisitorId, letters: [Letter]) {
   // Each letter is posted once, in order, and nothing else is.
-  claim before Courthouse.post(_, _, letter) { letters.get(Courthouse.post.calls.size) == letter }
+  claim before Courthouse.post(_, _, from, letter, _) {
+    from == sender and letters.get(Courthouse.post.calls.size) == letter
+  }
+
   claim Courthouse.post.calls.size == letters.size
 
-  for letter in letters { @post(edit tx, letter) }
+  now = Clock.monotonic()
+  for letter in letters { @post(edit tx, sender, letter, now) }
 }

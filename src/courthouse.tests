@@ -209,6 +209,75 @@ test "however others talk, come and go, I get no more than my allowance, and all
   }
 }
 
+// Ann, who reads all her mail, and a rival.
+type Pair { house: Courthouse, ann: VisitorId, rival: VisitorId }
+
+fn Pair.new() -> Pair {
+  var house = Courthouse {}, tx = Tx.for_test()
+  (ann, rival) = (house.admit(), house.admit())
+  house.join(edit tx, rival, "garden", "Bob")
+  house.join(edit tx, ann, "garden", "Ann")
+  _ = house.take_outbox(ann)
+  Pair { house, ann, rival }
+}
+
+// Has the rival make a remark that comes to this many bytes, and returns what Ann is sent.
+fn Pair.hear_remark(edit self, size: Size) -> Text {
+  var tx = Tx.for_test()
+  @house.act(edit tx, @rival, :say("x".repeat(size - "Bob says: \n".size)))
+  _ = @house.take_outbox(@rival)
+  @house.take_outbox(@ann).text
+}
+
+test "the allowance is 16 KB and 50 bytes a second, and a message that doesn't fit costs nothing" {
+  var pair = Pair()
+  _ = tasks.sleep(each(0s, 1h))
+  for _ in 0..31 { expect pair.hear_remark(512).size == 512 }
+  expect pair.hear_remark(513) == too_noisy
+  expect pair.hear_remark(512).size == 512
+  expect pair.hear_remark(12) == ""
+
+  _ = tasks.sleep(2s)
+  expect pair.hear_remark(101) == ""
+  expect pair.hear_remark(100).size == 100
+}
+
+test "a judge is told of the noise at a drop, and at most once a minute" {
+  var pair = Pair(), told_at = List<Int>()
+  for _ in 0..32 { _ = pair.hear_remark(512) }
+  for second in 0..150 {
+    heard = pair.hear_remark(512) + pair.hear_remark(512)
+    if heard.contains(too_noisy) { told_at.push(second) }
+    _ = tasks.sleep(1s)
+  }
+
+  expect told_at == [0, 60, 120]
+}
+
+test "when a judge leaves on their turn, their going counts, and the clerk's verdict doesn't" {
+  var pair = Pair(), tx = Tx.for_test()
+  pair.house.act(edit tx, pair.ann, :appoint("Owl", :timid))
+  pair.house.act(edit tx, pair.ann, :start)
+  while pair.house.peek(pair.ann, :docket).contains("Your turn") {
+    _ = tasks.sleep(2m)
+    pair.house.act(edit tx, pair.ann, :call_clerk)
+  }
+
+  for _ in 0..32 { _ = pair.hear_remark(512) }
+  pair.house.leave(edit tx, pair.rival)
+  heard = pair.house.take_outbox(pair.ann).text
+  expect heard.starts_with("{too_noisy}\nThe clerk, sitting in for Judge Bob,")
+  expect heard.contains("\nYour turn.")
+}
+
+test "a judge who is behind still hears their own remarks, and isn't charged for those missed" {
+  var pair = Pair(), tx = Tx.for_test()
+  pair.house.tell(edit tx, pair.ann, "x".repeat(32 << 10))
+  pair.house.act(edit tx, pair.ann, :say("hello"))
+  expect pair.hear_remark(512).ends_with("x\nAnn says: hello\n{behind}")
+  for _ in 0..32 { expect pair.hear_remark(512).size == 512 }
+}
+
 test "a judge who is behind misses appointments and dismissals" {
   var house = Courthouse {}, tx = Tx.for_test()
   var players = Players(edit house)

@@ -2,8 +2,8 @@
 
 pub type VisitorId = distinct Int
 
-// Chatter is remarks, comings and goings. Others can cause any amount of it, so someone who is
-// behind does without. Business is the rest: the game's news, and answers to their own commands.
+// Chatter is remarks, comings and goings. Others can cause any amount of it, so a visitor only gets
+// so much of theirs. Business is the rest: the game's news, and answers to their own commands.
 pub type Kind = business | chatter
 
 // One or more lines, without the last newline.

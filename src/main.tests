@@ -23,6 +23,17 @@ fn send_last(connection: Str, line: Str) -> Text {
   reply.bytes().utf8_lossy()
 }
 
+// Sends the lines, and waits for this many to arrive, however much they're slowed.
+fn send_for_lines(connection: Str, lines: Str, count: Size) -> Text {
+  reply = write_bytes_until(
+    connection,
+    lines,
+    1m,
+    so_far => so_far.bytes().count(byte => byte == '\n') >= count,
+  )
+  reply.bytes().utf8_lossy()
+}
+
 // Each judge has a connection of the same name.
 fn join(judge: Str) -> Text { send(judge, "join garden {judge}") }
 
@@ -563,7 +574,7 @@ test "a magistrate rules straight after the clerk" {
     if each(true, false) {
       _ = send("Bob", "leave")
       heard = receive("Ann")
-      expect heard.starts_with("Judge Bob has left.\n")
+      expect heard.starts_with("Judge Bob has left.\n\nThe clerk, ")
     } else {
       wait(2m)
       heard = send("Ann", "clerk")
@@ -815,25 +826,23 @@ test "a typing slip keeps the connection open, and quit closes it" {
 test "a flood is slowed down, and a connection that has stopped reading is closed" {
   with_server(() => {
     for judge in ["Ann", "Bo", "Cy"] { _ = join(judge) }
+    _ = receive("Ann")
     flood = "say {"honk".repeat(125)}\n".repeat(100)
     started = checkpoint().at
-    for round in 1..=4 {
-      _ = write_bytes_until(
-        "Ann",
-        "{flood}say done {round}\n",
-        30s,
-        reply => reply.bytes().contains("done {round}"),
-      )
-      expect receive("Bo").count("Ann says: honk") == 100
+    for _ in 1..=4 {
+      expect send_for_lines("Ann", flood, 100).count("Ann says: honk") == 100
     }
 
     elapsed_ms = checkpoint().at - started
     expect elapsed_ms > 35_000
 
-    // The listener gives up on a connection that reads nothing for a minute.
-    expect send("Bo", "bench").ends_with("On the bench: Ann, Bo, Cy.\n")
-    wait(1m)
-    expect send("Bo", "bench").ends_with("On the bench: Ann, Bo.\n")
+    // The listener gives up on a connection that reads nothing for a minute. Only Cy's own
+    // commands can leave enough waiting for that.
+    _ = write_bytes("Cy", "rules\n".repeat(100), 0s)
+    wait(50s)
+    expect send("Ann", "bench") == "On the bench: Ann, Bo, Cy.\n"
+    wait(20s)
+    expect send("Ann", "bench").ends_with("On the bench: Ann, Bo.\n")
   })
 }
 
@@ -845,10 +854,10 @@ test "a rival who floods the court from one new connection after another cuts no
     ticket = join_for_ticket("Ann")
     _ = start_game(["Bo", "Cy"])
 
-    // This only takes a second or two, and Bo's link is too slow for it.
+    // This only takes a second or two, and Bo reads none of it.
     for i in 0..8 { _ = send("rival{i}", "{ticket}\n{longest_remarks}") }
 
-    expect receive("Bo").count("You're behind, and have missed some remarks") == 1
+    expect receive("Bo").count(too_noisy) == 1
     expect send("Bo", "bench").contains("On the bench: Ann, Bo, Cy.\n")
   })
 }
@@ -883,25 +892,32 @@ test "each judge hears the others' remarks up to an allowance, and all of their 
   })
 }
 
+type Flood = remarks_by_resuming | remarks | resuming
+
 test "after any flood, a judge who reads 2,000 bytes a second sees their turn within 15 seconds" {
   with_server(() => {
     (first, second, _, ticket) = start_quiet_game()
-    var rival = "{first}", heard = ""
-    (connections, lines) =
-      each((20, "{ticket}\n{longest_remarks}"), (1, "{ticket}\n"), (3000, "{ticket}\n"))
-    for i in 0..connections {
-      if i > 0 { close(rival) }
-      rival = "rival{i}"
-      _ = write_bytes_until(rival, lines, 1s, reply => reply.bytes().contains("Your turn"))
-      if i % 100 == 99 { heard += receive(second) }
-    }
+    var rival = "rival"
+    match each(Flood.all) {
+      :remarks_by_resuming => for i in 0..20 {
+        rival = "rival{i}"
+        _ = send(rival, "{ticket}\n{longest_remarks}")
+      }
+      :remarks => {
+        rival = first
+        for _ in 0..20 { _ = send_for_lines(rival, longest_remarks, 45) }
+      }
+      :resuming => {
+        for round in 0..150 {
+          _ = tasks.map_index(20, i => send("rival{round}.{i}", ticket))
+        }
 
-    if connections == 1 {
-      for _ in 0..20 { _ = write_bytes(rival, longest_remarks, 10s) }
+        _ = send(rival, ticket)
+      }
     }
 
     _ = send(rival, "rule a plaintiff")
-    heard += receive(second)
+    heard = receive(second)
     expect heard.contains("\nJudge {first} finds for") and heard.contains("\nYour turn.")
     expect heard.size <= 15 * 2000
   })
@@ -1007,13 +1023,8 @@ test "a judge who waits for each backlog to be answered is never cut off" {
     _ = join("Ann")
     count = each(1, 45, 500)
     for _ in 0..1000 / count {
-      reply = write_bytes_until(
-        "Ann",
-        "bench\n".repeat(count),
-        1m,
-        so_far => so_far.bytes().count(byte => byte == '\n') == count,
-      )
-      expect reply.bytes().utf8_lossy() == "On the bench: Ann.\n".repeat(count)
+      expect send_for_lines("Ann", "bench\n".repeat(count), count)
+        == "On the bench: Ann.\n".repeat(count)
     }
   })
 }

@@ -302,10 +302,23 @@ pub fn leaving_keeps_secrets(
   proof same_position(listener, a, b)
   spec one = from_a.mail_for(listener)
   spec other = from_b.mail_for(listener)
-  prove one.size == other.size and one.size <= 2
-  prove if one.size > 0 and are_alike(a, b) { one[0] == other[0] }
-  prove if one.size > 1 and are_alike(a, b) and have_same_secrets_for(listener, a, b) {
-    one[1] == other[1]
+  prove one.size == other.size and (one.size <= 1 or one.size == 3)
+  prove if one.size > 0 { one[0] == other[0] }
+  prove if one.size > 1 and are_alike(a, b) { one[1] == other[1] }
+  prove if one.size > 2 {
+    a.name_of(listener) is some(name)
+      and a.session is some(latest)
+      and one[2] == Letter { to: listener, text: latest.position(name) }
+  }
+
+  prove if other.size > 2 {
+    b.name_of(listener) is some(name)
+      and b.session is some(latest)
+      and other[2] == Letter { to: listener, text: latest.position(name) }
+  }
+
+  prove if one.size > 2 and are_alike(a, b) and have_same_secrets_for(listener, a, b) {
+    one[2] == other[2]
   }
 
   proof_only(gave_only_choices_away(listener, a, from_a, b, from_b))
@@ -504,6 +517,18 @@ fn clerk_keeps_secrets(
   spec other = from_b.mail_for(listener)
   prove one.size == other.size and one.size <= 2
   prove if one.size > 0 and are_alike(a, b) { one[0] == other[0] }
+  prove if one.size > 1 {
+    a.name_of(listener) is some(name)
+      and a.session is some(latest)
+      and one[1].text == latest.position(name)
+  }
+
+  prove if other.size > 1 {
+    b.name_of(listener) is some(name)
+      and b.session is some(latest)
+      and other[1].text == latest.position(name)
+  }
+
   prove if one.size > 1 and are_alike(a, b) and have_same_secrets_for(listener, a, b) {
     one[1] == other[1]
   }

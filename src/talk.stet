@@ -13,8 +13,7 @@ import ./protocol { Command }
 
 const max_line_size = 512
 
-// Faster lines are slowed down. A burst of the longest remarks fits in an outbox's room for
-// chatter.
+// Faster lines are slowed down.
 const pace = BucketLimit { n: 10, per: 1s, burst: 50 }
 
 // A hang-up can't be seen until the lines before it have been read, so a backlog has to end.

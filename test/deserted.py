@@ -10,7 +10,7 @@ import os
 import re
 import time
 
-from harness import Client, Full, small_server
+from harness import Client, Full, server
 
 PORT = int(os.environ["PORT"])
 
@@ -63,7 +63,7 @@ def desert_games(port, count):
 
 def fill(port, early, games):
     """Seats some people, deserts games and seats more. Returns the numbers of people and games."""
-    with small_server(port):
+    with server(port, memory="16M"):
         crowd = []
         seat(port, crowd, early)
         assert len(crowd) == early
@@ -82,5 +82,7 @@ with concurrent.futures.ThreadPoolExecutor(5) as pool:
     ]
 no_games, most_games, *others = [run.result() for run in runs]
 print("people and games:", no_games, most_games, *others)
+# These clients needn't use all of their 256 KB, but it has to be there. A game takes over 8 KB.
+assert all(256 * people + 8 * games <= 12 * 1024 for people, games in [most_games, *others])
 assert no_games == (32, 0)
 assert most_games[0] >= 5 and most_games[1] == 1000

@@ -13,21 +13,21 @@ class Full(Exception):
 
 
 @contextlib.contextmanager
-def small_server(port):
+def server(port, memory):
     with open(f"log{port}", "w") as log:
-        server = subprocess.Popen(
+        process = subprocess.Popen(
             [os.environ["PROGRAM"], "--listen", f"127.0.0.1:{port}"],
-            env={**os.environ, "STET_MEMORY": "16M"},
+            env={**os.environ, "STET_MEMORY": memory},
             stdout=subprocess.PIPE,
             stderr=log,
         )
     try:
-        assert server.stdout.readline().startswith(b"listening on")
+        assert process.stdout.readline().startswith(b"listening on")
         yield
-        server.terminate()
-        assert server.wait(10) == 0
+        process.terminate()
+        assert process.wait(10) == 0
     finally:
-        server.kill()
+        process.kill()
         with open(f"log{port}") as log:
             stopped = [line for line in log if line.startswith("task stopped")]
         assert not stopped, stopped[0]
