@@ -68,6 +68,33 @@ test "a name has to be plain, and new to the court" {
   })
 }
 
+test "outside a court, a line that can be read is told to join, and any other is told its fault" {
+  with_server(() => {
+    _ = receive("Ann")
+    for line in ["leave", "say hi"] {
+      expect send("Ann", line) == "Refused: First type `join COURT NAME`.\n"
+    }
+
+    for line in ["rule ab ivy", "rule ab goose"] {
+      expect send("Ann", line) == "Refused: Give the case's letter from the docket, such as A.\n"
+    }
+
+    expect send("Ann", "rule a goose")
+      == "Refused: The winner is a villager's name, `plaintiff` or `defendant`.\n"
+    expect write_bytes("Ann", concat(["say ", [0xff], "\n"]), 1s).bytes().utf8_lossy()
+      == "Refused: The court only reads UTF-8.\n"
+  })
+}
+
+test "before a game, there's no clerk to call, and no clients or record to see" {
+  with_server(() => {
+    _ = join("Ann")
+    for line in ["clerk", "clients", "record"] {
+      expect send("Ann", line) == "Refused: No game is under way. Type `start` to begin one.\n"
+    }
+  })
+}
+
 test "of six judges who join at once, five get a seat" {
   with_server(() => {
     replies = simulate(only: [], () => tasks.map_index(6, i => join("judge{i}")))
@@ -135,6 +162,18 @@ test "when every judge rules twice at once, the rulings are still made in turn" 
     expect verdicts.size >= 1
     expect verdicts.size + replies.sum(reply => reply.count("Refused: It's Judge ")) == 6
     for turn, line in verdicts { expect line.starts_with("Judge {order[turn % 3]} finds") }
+  })
+}
+
+test "a ruling is refused for its case, then for its party, and only then for being out of turn" {
+  with_server(() => {
+    order = start_game(["Ann", "Bob", "Cy"])
+    for line in ["rule D plaintiff", "rule D Jasper"] {
+      expect send(order[1], line) == "Refused: No case on the docket has that letter.\n"
+    }
+
+    expect send(order[1], "rule A Jasper") == "Refused: Jasper isn't a party to that case.\n"
+    expect send(order[1], "rule A plaintiff") == "Refused: It's Judge {order[0]}'s turn.\n"
   })
 }
 
@@ -255,6 +294,13 @@ test "judges can talk, but can't forge the court's words" {
   })
 }
 
+test "a remark has one space between its words, and none around them" {
+  with_server(() => {
+    _ = join("Ann")
+    expect send("Ann", "say   a  \t b  ") == "Ann says: a b\n"
+  })
+}
+
 // ## Absent judges
 
 test "a judge has two minutes, and then three calls for the clerk take just that turn" {
@@ -268,6 +314,18 @@ test "a judge has two minutes, and then three calls for the clerk take just that
     replies = simulate(only: [], () => tasks.map(order, judge => send(judge, "clerk")))
     expect replies.all(reply => reply.count("The clerk, sitting in for Judge {order[0]},") == 1)
     expect replies.count(reply => reply.contains("Refused: Judge {order[1]} may think")) == 2
+  })
+}
+
+test "until the clerk is called, a judge may ponder and rule however long they've taken" {
+  with_server(() => {
+    order = start_game(["Ann", "Bob", "Cy"])
+    wait(each(3m, 11m, 50m), jumps: 10)
+    expect send(order[0], "ponder A plaintiff").ends_with(nothing_entered)
+    expect send(order[0], "{each("rule", "overturn")} A plaintiff").contains("\n  Entered:    #1 ")
+    _ = receive(order[2])
+    expect send(order[2], "clerk")
+      == "Refused: Judge {order[1]} may think for another 120 seconds.\n"
   })
 }
 
@@ -336,6 +394,57 @@ test "a judge who is cut off resumes with their key, and with nothing else" {
 
     expect send("Ann", ticket).contains("Judge Ann is back.\n\n=== Turn 1 of 18")
     expect send("Ann", "clients") == clients
+  })
+}
+
+test "a judge who quits a game keeps their seat" {
+  with_server(() => {
+    tickets = Map.of(["Ann", "Bob", "Cy"], judge => ("{judge}", join_for_ticket(judge)))
+    order =
+      between(send("Ann", "start"), "in this order: ", ".").split_text(", ").map(name => "{name}")
+    for judge in order { _ = receive(judge) }
+    docket = send(order[1], "docket")
+    expect docket.starts_with("\n=== Turn 1 of 18")
+    expect send_last(order[1], "quit") == "Good day.\n"
+    expect receive(order[0]) == "Judge {order[1]} has been cut off, and their seat is being kept.\n"
+    _ = receive("new")
+    expect send("new", tickets[order[1]]) == "Judge {order[1]} is back.\n{docket}"
+  })
+}
+
+test "others' remarks don't keep a silent judge connected, but their seat is kept" {
+  with_server(() => {
+    tickets = Map.of(["Ann", "Bob", "Cy"], judge => ("{judge}", join_for_ticket(judge)))
+    order =
+      between(send("Ann", "start"), "in this order: ", ".").split_text(", ").map(name => "{name}")
+    for judge in order { _ = receive(judge) }
+    hello = "{order[1]} says: hello\n"
+    cut_off = "Judge {order[0]} has been cut off, and their seat is being kept.\n"
+    for minutes in [21, 42, 63] {
+      wait(21m, jumps: 10)
+      expect send(order[1], "say hello") == if minutes < 60 { hello } else { cut_off + hello }
+      _ = send(order[2], "bench")
+      expect receive(order[0])
+        == if minutes < 60 { hello } else { "You dozed off, and the usher has shown you out.\n" }
+    }
+
+    expect send("new", tickets[order[0]]).contains("Judge {order[0]} is back.\n")
+  })
+}
+
+test "between games, a seat can be resumed in any capitals, but not from inside a court" {
+  with_server(() => {
+    ticket = join_for_ticket("Ann")
+    for line in [ticket, "resume garden nope"] {
+      expect send("Ann", line) == "Refused: You're already in a court.\n"
+    }
+
+    _ = receive("new")
+    expect send("new", ticket.upper_ascii()) == "Judge Ann is back.\n"
+    last_words = write_bytes("Ann", "", 1s)
+    expect last_words.is_closed()
+    expect last_words.bytes() == "Your seat has been resumed from another connection.\n"
+    expect send("new", "bench") == "On the bench: Ann.\n"
   })
 }
 
@@ -1063,5 +1172,15 @@ test "a shutdown doesn't wait for an idle judge" {
     elapsed_ms = checkpoint().at - since.at
     expect elapsed_ms < 1000
     expect receive("Ann") == "The courthouse is closing.\n"
+  })
+}
+
+test "without an address the program exits with 2, and on a port that's in use with 1" {
+  with_server(() => {
+    bare = scenarios.run_command("")
+    expect bare.exit_code == 2 and bare.stdout == "" and bare.stderr.contains("--listen")
+    second = scenarios.run_command("--listen 127.0.0.1:8090")
+    expect second.exit_code == 1 and second.stdout == ""
+    expect second.stderr.contains("already in use")
   })
 }
