@@ -286,7 +286,7 @@ pub fn Court.leave(edit self, visitor: VisitorId, now: MonotonicTime) -> List<Le
 
   member = @members.remove(@position_of(visitor))
   farewells = @chatter("Judge {member.name} has left.")
-  if @is_servers_turn() { farewells + @call_next_case("", now) } else { farewells }
+  if @is_servers_turn() { farewells + @call_next_case(:departure, now) } else { farewells }
 }
 
 pub fn Court.disconnect(edit self, visitor: VisitorId, now: MonotonicTime) -> List<Letter> {
@@ -460,7 +460,7 @@ fn Court.start(edit self, now: MonotonicTime) -> List<Letter> {
       and @took_no_persons_turn(after: 0)
   }
 
-  claim if succeeds { @has_played_on() and @opens_with(result) }
+  claim if succeeds { @has_played_on() and @announces(:opening, result) }
 
   if @is_playing() { fail Refused { reason: "The game has already started." } }
   @release_empty_seats()
@@ -469,32 +469,7 @@ fn Court.start(edit self, now: MonotonicTime) -> List<Letter> {
   }
 
   @session = Session.deal(@names(), public_seed: new_seed(), secret_seed: new_seed())
-  verdicts = @play_on(now)
-  @opening_letters(verdicts)
-}
-
-spec fn Court.opens_with(self, letters: [Letter]) -> Bool {
-  @session is some(latest)
-    and @opening_letters(latest.last_run.verdicts) returns _
-    and letters == @opening_letters(latest.last_run.verdicts)
-}
-
-fn Court.opening_letters(self, verdicts: [Text]) -> List<Letter> {
-  claim every visitor: VisitorId {
-    spec mail = mail_for(visitor, result)
-
-    if @name_of(visitor) is some(name) and @session is some(latest) {
-      mail == [
-        Letter { to: visitor, text: bulletin(latest.briefing(name), verdicts) },
-        Letter { to: visitor, text: latest.position(name) },
-      ]
-    } else {
-      mail.is_empty()
-    }
-  }
-
-  latest = @session else panic("a game has started")
-  @tell_each(:business, name => bulletin(latest.briefing(name), verdicts)) + @positions()
+  @call_next_case(:opening, now)
 }
 
 spec fn is_seed_from(draw: CallOf<Random.bytes>, seed: u64) -> Bool {
@@ -505,7 +480,7 @@ fn new_seed() -> u64 { Random.bytes(8).load_le64(0) }
 
 fn Court.rule(edit self, name: Name, finding: Finding, now: MonotonicTime) -> List<Letter> {
   verdict = @session_in_play().rule(name, finding)
-  @call_next_case(verdict, now)
+  @call_next_case(:ruling(verdict), now)
 }
 
 fn Court.call_clerk(edit self, now: MonotonicTime) -> List<Letter> {
@@ -519,7 +494,7 @@ fn Court.call_clerk(edit self, now: MonotonicTime) -> List<Letter> {
   }
 
   verdict = latest.rule_by_clerk()
-  @call_next_case(verdict, now)
+  @call_next_case(:ruling(verdict), now)
 }
 
 // Whether it's the turn of a magistrate, or of a judge who has left.
@@ -527,21 +502,23 @@ fn Court.is_servers_turn(self) -> Bool {
   @session is some(latest) and latest.game.waits_for_other(@people())
 }
 
-// Announces the news, if there is any, and goes on to the next person's turn.
-fn Court.call_next_case(edit self, news: Str, now: MonotonicTime) -> List<Letter> {
+// What has just happened, when the next case is called.
+type Occasion = opening | ruling(verdict: Text) | departure
+
+// Goes on to the next person's turn, and announces it.
+fn Court.call_next_case(edit self, occasion: Occasion, now: MonotonicTime) -> List<Letter> {
   claim identical(self, Court { ..old self, session: @session, turn_began: now })
   claim old @session is some(earlier)
     and @session is some(later)
     and later.continues(earlier)
     and later.game.had_only_others(earlier.game.hearings.size, @people())
     and identical(later.last_run.from, earlier.game)
-    and result == @next_case_letters(news, later.last_run.verdicts)
 
-  claim @has_played_on() and not @is_servers_turn()
+  claim @has_played_on() and not @is_servers_turn() and @announces(occasion, result)
   claim if (old self).is_servers_turn() { @turns_taken() > (old self).turns_taken() }
 
   verdicts = @play_on(now)
-  @next_case_letters(news, verdicts)
+  @announcement(occasion, verdicts)
 }
 
 // Has the magistrates and the clerk rule until a person's turn begins. Returns the verdicts.
@@ -566,13 +543,14 @@ spec fn Court.has_played_on(self) -> Bool {
     and (@has_magistrates() or every choice in latest.last_run.choices { choice is none })
 }
 
-fn Court.next_case_letters(self, news: Str, verdicts: [Text]) -> List<Letter> {
+// Each judge gets a bulletin of what has happened, and then the docket or the scores.
+fn Court.announcement(self, occasion: Occasion, verdicts: [Text]) -> List<Letter> {
   claim every visitor: VisitorId {
     spec mail = mail_for(visitor, result)
 
     if @name_of(visitor) is some(name) and @session is some(latest) {
       mail == [
-        Letter { to: visitor, text: bulletin(news, verdicts) },
+        Letter { to: visitor, text: bulletin(latest, name, occasion, verdicts) },
         Letter { to: visitor, text: latest.position(name) },
       ]
     } else {
@@ -580,17 +558,27 @@ fn Court.next_case_letters(self, news: Str, verdicts: [Text]) -> List<Letter> {
     }
   }
 
-  @tell_each(:business, _ => bulletin(news, verdicts)) + @positions()
-}
-
-fn bulletin(news: Str, verdicts: [Text]) -> Text {
-  if news.is_empty() { return verdicts.join("\n") }
-  news + verdicts.map(verdict => "\n{verdict}").join("")
-}
-
-fn Court.positions(self) -> List<Letter> {
   latest = @session else panic("a game has started")
-  @tell_each(:business, name => latest.position(name))
+  @tell_each(:business, name => bulletin(latest, name, occasion, verdicts))
+    + @tell_each(:business, name => latest.position(name))
+}
+
+// `verdicts` are those that the magistrates and the clerk have given since the occasion.
+fn bulletin(latest: Session, name: Str, occasion: Occasion, verdicts: [Text]) -> Text {
+  news: List<Text> = match occasion {
+    :opening => [latest.briefing(name)]
+    :ruling(verdict) => [verdict]
+    :departure => []
+  }
+
+  (news + verdicts).join("\n")
+}
+
+// For claims: these letters announce the occasion, and the server's latest turns.
+spec fn Court.announces(self, occasion: Occasion, letters: [Letter]) -> Bool {
+  @session is some(latest)
+    and @announcement(occasion, latest.last_run.verdicts) returns _
+    and letters == @announcement(occasion, latest.last_run.verdicts)
 }
 
 fn Court.session_in_play(self) -> edit Session fails Refused {

@@ -95,18 +95,22 @@ proof fn same_position(listener: VisitorId, a: Court, b: Court) {
   }
 }
 
-proof fn same_opening(listener: VisitorId, a: Court, b: Court) {
-  claim if are_alike(a, b)
-      and have_same_secrets_for(listener, a, b)
-      and a.session is some(latest)
-      and a.opening_letters(latest.last_run.verdicts) returns one
-      and b.opening_letters(latest.last_run.verdicts) returns other {
-    mail_for(listener, one) == mail_for(listener, other)
+// On any occasion, the listener gets the same bulletin and then the same position.
+proof fn same_announcement(listener: VisitorId, a: Court, b: Court) {
+  claim every occasion: Occasion {
+    if are_alike(a, b)
+        and have_same_secrets_for(listener, a, b)
+        and a.session is some(latest)
+        and a.announcement(occasion, latest.last_run.verdicts) returns one
+        and b.announcement(occasion, latest.last_run.verdicts) returns other {
+      mail_for(listener, one) == mail_for(listener, other)
+    }
   }
 
   if are_alike(a, b) and have_same_secrets_for(listener, a, b) {
     keys_are_ignored(a, b)
     same_clients(listener, a, b)
+    same_position(listener, a, b)
   }
 }
 
@@ -199,10 +203,6 @@ proof fn same_greetings(listener: VisitorId, a: Court, b: Court, visitor: Visito
 // ## The proofs
 
 type Reply = sent(List<Letter>) | refused(Refused)
-
-spec fn Reply.mail_for(self, listener: VisitorId) -> [Letter] {
-  if self is :sent(letters) { mail_for(listener, letters) } else { [] }
-}
 
 fn reply_to_join(edit court: Court, visitor: VisitorId, name: Name) -> Reply {
   :sent(court.join(visitor, name) catch refusal { return :refused(refusal) })
@@ -299,28 +299,7 @@ pub fn leaving_keeps_secrets(
   proof keys_are_ignored(a, b)
   proof same_run(a, b)
   prove magistrate_chose_otherwise(a, b) or are_alike(a, b)
-  proof same_position(listener, a, b)
-  spec one = from_a.mail_for(listener)
-  spec other = from_b.mail_for(listener)
-  prove one.size == other.size and (one.size <= 1 or one.size == 3)
-  prove if one.size > 0 { one[0] == other[0] }
-  prove if one.size > 1 and are_alike(a, b) { one[1] == other[1] }
-  prove if one.size > 2 {
-    a.name_of(listener) is some(name)
-      and a.session is some(latest)
-      and one[2] == Letter { to: listener, text: latest.position(name) }
-  }
-
-  prove if other.size > 2 {
-    b.name_of(listener) is some(name)
-      and b.session is some(latest)
-      and other[2] == Letter { to: listener, text: latest.position(name) }
-  }
-
-  prove if one.size > 2 and are_alike(a, b) and have_same_secrets_for(listener, a, b) {
-    one[2] == other[2]
-  }
-
+  proof same_announcement(listener, a, b)
   proof_only(gave_only_choices_away(listener, a, from_a, b, from_b))
 }
 
@@ -454,26 +433,7 @@ fn ruling_keeps_secrets(
   prove (old a).members[at].name == (old b).members[at].name
   proof keys_are_ignored(a, b)
   proof same_run(a, b)
-  proof same_position(listener, a, b)
-  spec one = from_a.mail_for(listener)
-  spec other = from_b.mail_for(listener)
-  prove one.size == other.size and one.size <= 2
-  prove if one.size > 1 {
-    a.name_of(listener) is some(name)
-      and a.session is some(latest)
-      and one[1].text == latest.position(name)
-  }
-
-  prove if other.size > 1 {
-    b.name_of(listener) is some(name)
-      and b.session is some(latest)
-      and other[1].text == latest.position(name)
-  }
-
-  prove if one.size > 1 and are_alike(a, b) and have_same_secrets_for(listener, a, b) {
-    one[1] == other[1]
-  }
-
+  proof same_announcement(listener, a, b)
   proof_only(gave_only_choices_away(listener, a, from_a, b, from_b))
 }
 
@@ -512,27 +472,7 @@ fn clerk_keeps_secrets(
   proof keys_are_ignored(a, b)
   proof same_run(a, b)
   prove magistrate_chose_otherwise(a, b) or are_alike(a, b)
-  proof same_position(listener, a, b)
-  spec one = from_a.mail_for(listener)
-  spec other = from_b.mail_for(listener)
-  prove one.size == other.size and one.size <= 2
-  prove if one.size > 0 and are_alike(a, b) { one[0] == other[0] }
-  prove if one.size > 1 {
-    a.name_of(listener) is some(name)
-      and a.session is some(latest)
-      and one[1].text == latest.position(name)
-  }
-
-  prove if other.size > 1 {
-    b.name_of(listener) is some(name)
-      and b.session is some(latest)
-      and other[1].text == latest.position(name)
-  }
-
-  prove if one.size > 1 and are_alike(a, b) and have_same_secrets_for(listener, a, b) {
-    one[1] == other[1]
-  }
-
+  proof same_announcement(listener, a, b)
   proof_only(gave_only_choices_away(listener, a, from_a, b, from_b))
 }
 
@@ -609,9 +549,9 @@ fn starting_keeps_secrets(
   proof same_members_stay((old a).members, (old b).members)
   prove (from_a is :sent(_)) == (from_b is :sent(_))
   proof same_run(a, b)
-  proof same_opening(listener, a, b)
-  prove if from_a is :sent(letters) { a.opens_with(letters) }
-  prove if from_b is :sent(letters) { b.opens_with(letters) }
+  proof same_announcement(listener, a, b)
+  prove if from_a is :sent(letters) { a.announces(:opening, letters) }
+  prove if from_b is :sent(letters) { b.announces(:opening, letters) }
 
   proof_only(drew_other_games or gave_only_choices_away(listener, a, from_a, b, from_b))
 }
