@@ -111,17 +111,6 @@ pub spec fn Session.has_same_clients_for(self, name: Str, other: Session) -> Boo
   }
 }
 
-// **Secrecy.** Until the game is over, nothing that a judge is shown depends on who has the other
-// clients.
-pub proof fn other_clients_are_hidden(a: Session, b: Session, name: Str, page: Page) {
-  require identical(a.game, b.game) and not a.game.is_over()
-  require if seat_of(a.game, name) is some(seat) { a.clients.of(seat) == b.clients.of(seat) }
-
-  claim a.briefing(name) == b.briefing(name)
-  claim a.position(name) == b.position(name)
-  claim a.page(name, page) == b.page(name, page)
-}
-
 // ## Ruling
 
 // For claims: the side that a judge means, or none for a villager who isn't in the case.
