@@ -135,6 +135,8 @@ The tests in src/main.tests run the server on a simulated network, including pla
 | cases, game, clients | The deal, turns and reputation, and the secret clients and scores |
 | magistrate | How a magistrate chooses its ruling |
 | session, wording, guide | What a judge is shown |
-| court, courthouse, mail | Seats in one court, all the courts, and each connection's outbox |
+| court | One court, and the rules that all of its methods keep |
+| letters | The part of court that writes to its judges |
+| courthouse, mail | All the courts, and each connection's outbox |
 | secrecy, replay | The proofs that a court keeps clients and keys secret, and that a magistrate's clients show only through its choices |
 | protocol, talk, main | Parsing commands, one connection, and starting the server |

@@ -1,5 +1,5 @@
 // One court: the judges who have joined it, their game, and what each of them is told.
-part secrecy
+part letters, secrecy
 
 import codec
 import sha256
@@ -198,11 +198,6 @@ fn Court.make_room(edit self) -> List<Letter> {
   if @is_full() and last_appointed is some(at) { @step_down(at) } else { [] }
 }
 
-fn Court.greetings(self, visitor: VisitorId, name: Name, key: Str) -> List<Letter> {
-  ticket = "If you're cut off during a game, reconnect and type `resume {@name} {key}`."
-  [Letter { to: visitor, text: ticket }] + @welcome("Judge {name} joins the court of {@name}.")
-}
-
 fn Court.appoint(edit self, name: Name, temper: Temper) -> List<Letter> {
   spec here = present(old @members)
   claim fails
@@ -246,10 +241,6 @@ fn Court.step_down(edit self, at: Size) -> List<Letter> {
   @farewells(member.name)
 }
 
-fn Court.farewells(self, name: Name) -> List<Letter> {
-  @chatter("Judge {name} steps down. {@roll_call()}")
-}
-
 fn Court.check_between_games(self) {
   if @is_playing() {
     fail Refused { reason: "That court is in the middle of a game." }
@@ -266,16 +257,6 @@ fn Court.check_name_is_free(self, name: Name) {
   if @members.any(member => member.name.equals_no_case_ascii(name)) {
     fail Refused { reason: "That court already has a judge of that name." }
   }
-}
-
-fn Court.welcome(self, news: Str) -> List<Letter> {
-  advice = if @members.size < min_judges {
-    "A game takes {min_judges} to {max_judges} judges. {how_to_appoint}"
-  } else {
-    "Type `start` when everyone is here."
-  }
-
-  @chatter("{news} {@roll_call()}\n{advice}")
 }
 
 // In a game, the clerk takes the rest of this judge's turns.
@@ -423,22 +404,6 @@ pub fn Court.act(
   }
 }
 
-fn Court.page(self, name: Name, page: Page) -> Text {
-  if page is not :bench { return (@session else fail no_game()).page(name, page) }
-  latest = @session else return @roll_call()
-  "{@roll_call()}\n{latest.page(name, page)}"
-}
-
-fn Court.roll_call(self) -> Text {
-  names = @members.map(member => match member.role {
-    :person(_, some(_)) => "{member.name}"
-    :person(_, none) => "{member.name} (away)"
-    :magistrate(temper) => "{member.name} ({temper.name} magistrate)"
-  })
-
-  "On the bench: {names.join(", ")}."
-}
-
 fn Court.start(edit self, now: MonotonicTime) -> List<Letter> {
   // **Chance.** Each seed is a draw of its own, so neither can be known from the other or from an
   // earlier game.
@@ -502,9 +467,6 @@ fn Court.is_servers_turn(self) -> Bool {
   @session is some(latest) and latest.game.waits_for_other(@people())
 }
 
-// What has just happened, when the next case is called.
-type Occasion = opening | ruling(verdict: Text) | departure
-
 // Goes on to the next person's turn, and announces it.
 fn Court.call_next_case(edit self, occasion: Occasion, now: MonotonicTime) -> List<Letter> {
   claim identical(self, Court { ..old self, session: @session, turn_began: now })
@@ -543,44 +505,6 @@ spec fn Court.has_played_on(self) -> Bool {
     and (@has_magistrates() or every choice in latest.last_run.choices { choice is none })
 }
 
-// Each judge gets a bulletin of what has happened, and then the docket or the scores.
-fn Court.announcement(self, occasion: Occasion, verdicts: [Text]) -> List<Letter> {
-  claim every visitor: VisitorId {
-    spec mail = mail_for(visitor, result)
-
-    if @name_of(visitor) is some(name) and @session is some(latest) {
-      mail == [
-        Letter { to: visitor, text: bulletin(latest, name, occasion, verdicts) },
-        Letter { to: visitor, text: latest.position(name) },
-      ]
-    } else {
-      mail.is_empty()
-    }
-  }
-
-  latest = @session else panic("a game has started")
-  @tell_each(:business, name => bulletin(latest, name, occasion, verdicts))
-    + @tell_each(:business, name => latest.position(name))
-}
-
-// `verdicts` are those that the magistrates and the clerk have given since the occasion.
-fn bulletin(latest: Session, name: Str, occasion: Occasion, verdicts: [Text]) -> Text {
-  news: List<Text> = match occasion {
-    :opening => [latest.briefing(name)]
-    :ruling(verdict) => [verdict]
-    :departure => []
-  }
-
-  (news + verdicts).join("\n")
-}
-
-// For claims: these letters announce the occasion, and the server's latest turns.
-spec fn Court.announces(self, occasion: Occasion, letters: [Letter]) -> Bool {
-  @session is some(latest)
-    and @announcement(occasion, latest.last_run.verdicts) returns _
-    and letters == @announcement(occasion, latest.last_run.verdicts)
-}
-
 fn Court.session_in_play(self) -> edit Session fails Refused {
   edit latest = @session else fail no_game()
   if latest.game.is_over() { fail no_game() }
@@ -589,21 +513,4 @@ fn Court.session_in_play(self) -> edit Session fails Refused {
 
 fn no_game() -> Refused {
   Refused { reason: "No game is under way. Type `start` to begin one." }
-}
-
-// ## Letters
-
-fn Court.chatter(self, text: Str) -> List<Letter> { @tell_each(:chatter, _ => text) }
-
-// Sends each judge who is connected the text that's written for their name.
-fn Court.tell_each(self, kind: Kind, write: fn(Name) -> Text) -> List<Letter> {
-  claim every visitor: VisitorId {
-    if @members.first_where(member => member.visitor() == visitor) is some(member) {
-      mail_for(visitor, result) == [Letter { to: visitor, text: write(member.name), kind }]
-    } else {
-      mail_for(visitor, result).is_empty()
-    }
-  }
-
-  @members.filter_map(member => Letter { to: try member.visitor(), text: write(member.name), kind })
 }
