@@ -136,7 +136,7 @@ The tests in src/main.tests run the server on a simulated network, including pla
 | magistrate | How a magistrate chooses its ruling |
 | session, wording, guide | What a judge is shown |
 | court | One court, and the rules that all of its methods keep |
-| letters | The part of court that writes to its judges |
+| seats, play, letters | The parts of court: who sits in it, the turns, and what it writes to its judges |
 | courthouse, mail | All the courts, and each connection's outbox |
 | secrecy, replay | The proofs that a court keeps clients and keys secret, and that a magistrate's clients show only through its choices |
 | protocol, talk, main | Parsing commands, one connection, and starting the server |
