@@ -52,6 +52,19 @@ fn Court.announcement(self, occasion: Occasion, verdicts: [Text]) -> List<Letter
     }
   }
 
+  // The bulletin leads with that judge's own briefing, or with the verdict.
+  claim every visitor: VisitorId {
+    if @name_of(visitor) is some(name) and @session is some(latest) {
+      spec text = mail_for(visitor, result)[0].text
+
+      match occasion {
+        :opening => text.starts_with(latest.briefing(name))
+        :ruling(verdict) => text.starts_with(verdict)
+        :departure => text == verdicts.join("\n")
+      }
+    }
+  }
+
   latest = @session else panic("a game has started")
   @tell_each(:business, name => bulletin(latest, name, occasion, verdicts))
     + @tell_each(:business, name => latest.position(name))
