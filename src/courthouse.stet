@@ -88,11 +88,11 @@ pub fn Courthouse.resume(edit self, edit tx: Tx, id: VisitorId, name: Name, key:
 
   @check_not_seated(id)
   resumption = @courts.get_to_edit(name)?.resume(id, key)
-    else return @dismiss(edit tx, id, "Refused: No seat is being kept for that key.")
+    else return @tell_and_hang_up(edit tx, id, "Refused: No seat is being kept for that key.")
 
   if resumption.replaced is some(other) {
     @visitors.at_to_edit(other).court = none
-    @dismiss(edit tx, other, "Your seat has been resumed from another connection.")
+    @tell_and_hang_up(edit tx, other, "Your seat has been resumed from another connection.")
   }
 
   @seat(id, name)
@@ -176,8 +176,9 @@ fn Courthouse.post(edit self, edit tx: Tx, sender: VisitorId, letter: Letter, no
     if other != letter.to { @visitors.get(other) == (old @visitors).get(other) }
   }
 
-  // This visitor is told, unless they've been dismissed or are too far behind, or it's another's
-  // chatter and doesn't fit their allowance. Only such chatter is charged, and it cuts nobody off.
+  // This visitor is told, unless their connection is ending or they're too far behind, or it's
+  // another's chatter and doesn't fit their allowance. Only such chatter is charged, and it cuts
+  // nobody off.
   claim if (old @visitors).get(letter.to) is some(was) and not was.outbox.is_last {
     spec counts = letter.kind is :chatter and sender != letter.to
     spec has_room = was.outbox.text.size + letter.text.size
@@ -230,7 +231,7 @@ fn try_spend(edit allowance: Bucket, bytes: Int, now: MonotonicTime) -> Bool {
 }
 
 // Tells a visitor one last thing, after which their connection ends.
-pub fn Courthouse.dismiss(edit self, edit tx: Tx, id: VisitorId, text: Str) {
+pub fn Courthouse.tell_and_hang_up(edit self, edit tx: Tx, id: VisitorId, text: Str) {
   @tell(edit tx, id, text)
   @visitors.at_to_edit(id).outbox.is_last = true
 }

@@ -62,7 +62,7 @@ pub fn handle_connection(edit connection: listener.Connection) {
     ) else continue
 
     if not pacer.wait_for_turn() {
-      dismiss(visit.id, "That's too many lines at once. Good day.")
+      tell_and_hang_up(visit.id, "That's too many lines at once. Good day.")
       continue
     }
 
@@ -104,8 +104,8 @@ fn tell(id: VisitorId, text: Str) {
   shared_state.change(Shared, (house, tx) => house.tell(edit tx, id, text))
 }
 
-fn dismiss(id: VisitorId, text: Str) {
-  shared_state.change(Shared, (house, tx) => house.dismiss(edit tx, id, text))
+fn tell_and_hang_up(id: VisitorId, text: Str) {
+  shared_state.change(Shared, (house, tx) => house.tell_and_hang_up(edit tx, id, text))
 }
 
 fn obey(id: VisitorId, line: [u8]) {
@@ -117,7 +117,7 @@ fn run(edit house: Courthouse, edit tx: Tx, id: VisitorId, command: Command) {
   match command {
     :help => house.tell(edit tx, id, guide.commands)
     :rules => house.tell(edit tx, id, guide.rules)
-    :quit => house.dismiss(edit tx, id, "Good day.")
+    :quit => house.tell_and_hang_up(edit tx, id, "Good day.")
     :join(court, judge) => house.join(edit tx, id, court, judge)
     :resume(court, key) => house.resume(edit tx, id, court, key)
     :leave => house.leave(edit tx, id)
