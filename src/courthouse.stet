@@ -7,16 +7,9 @@ import ./court { Court }
 import ./mail { Letter, Refused, VisitorId }
 import ./protocol { Action, Name }
 
-pub const max_outbox_size = 64 << 10   // A visitor who falls further behind is disconnected.
-const max_size_for_chatter = 32 << 10  // The rest of an outbox is kept for business.
-const max_deserted_courts = 1000       // The others are limited by the number of connections.
+const max_deserted_courts = 1000  // The others are limited by the number of connections.
 const deserted_court_life = 1h
 const mail_arrived = tasks.Notify.new()
-
-// The bytes of others' chatter that a visitor is sent. An outbox's size can't limit that, since the
-// network takes far more than has been read.
-const chatter_allowance = BucketLimit { n: 50, per: 1s, burst: 16 << 10 }
-const time_between_noise_notices = 1m
 
 // If `is_last` is set, the connection ends after this text.
 pub data Outbox { text: Text = "", is_last: Bool = false, has_missed_chatter: Bool = false }
@@ -154,9 +147,6 @@ fn Courthouse.close(edit self, name: Name) {
 
 // ## Mail
 
-const behind = "You're behind, and have missed some remarks, comings or goings.\n"
-const too_noisy = "The court is too noisy, so you have missed some remarks, comings or goings.\n"
-
 // Wakes a visitor's task when there's something in their outbox.
 pub fn bell(id: VisitorId) -> tasks.Notify { mail_arrived.derive(Int(id)) }
 
@@ -205,29 +195,14 @@ fn Courthouse.post(edit self, edit tx: Tx, sender: VisitorId, letter: Letter, no
 
   edit visitor = @visitors.at_to_edit(letter.to)
   if visitor.outbox.is_last { return }
-  size = visitor.outbox.text.size + letter.text.size
-  is_others_chatter = letter.kind is :chatter and sender != letter.to
-  if is_others_chatter and size > max_size_for_chatter {
-    if visitor.outbox.has_missed_chatter { return }
-    visitor.outbox.has_missed_chatter = true
-    visitor.outbox.text.add(behind)
-  } else if is_others_chatter and not try_spend(edit visitor.allowance, letter.text.size + 1, now) {
-    if visitor.told_of_noise_at is some(then) and now - then < time_between_noise_notices { return }
-    visitor.told_of_noise_at = now
-    visitor.outbox.text.add(too_noisy)
-  } else if size > max_outbox_size {
-    visitor.outbox.is_last = true
-    visitor.outbox.text.add("You fell too far behind.\n")
+  earlier_size = visitor.outbox.text.size
+  if letter.kind is :chatter and sender != letter.to {
+    visitor.queue_chatter(letter.text, now)
   } else {
-    visitor.outbox.text.add("{letter.text}\n")
+    visitor.queue_business(letter.text)
   }
 
-  tx.wake_all(bell(letter.to))
-}
-
-// Spends nothing if the bytes don't fit, as more than a whole allowance never would.
-fn try_spend(edit allowance: Bucket, bytes: Int, now: MonotonicTime) -> Bool {
-  (allowance.try_take_many(chatter_allowance, now, bytes) catch _ { return false }) is :allowed
+  if visitor.outbox.text.size > earlier_size { tx.wake_all(bell(letter.to)) }
 }
 
 // Tells a visitor one last thing, after which their connection ends.
@@ -246,4 +221,55 @@ fn Courthouse.deliver(edit self, edit tx: Tx, sender: VisitorId, letters: [Lette
 
   now = Clock.monotonic()
   for letter in letters { @post(edit tx, sender, letter, now) }
+}
+
+// ## Limits on mail
+
+pub const max_outbox_size = 64 << 10   // A visitor who falls further behind is disconnected.
+const max_size_for_chatter = 32 << 10  // The rest of an outbox is kept for business.
+
+// The bytes of others' chatter that a visitor is sent. An outbox's size can't limit that, since the
+// network takes far more than has been read.
+const chatter_allowance = BucketLimit { n: 50, per: 1s, burst: 16 << 10 }
+const time_between_noise_notices = 1m
+
+const too_far_behind = "You fell too far behind.\n"
+const behind = "You're behind, and have missed some remarks, comings or goings.\n"
+const too_noisy = "The court is too noisy, so you have missed some remarks, comings or goings.\n"
+
+// Business is never skipped, so the connection ends if there's no room for it.
+fn Visitor.queue_business(edit self, text: Str) {
+  if @outbox.has_room(text, max_outbox_size) { return @outbox.add_line(text) }
+  @outbox.text.add(too_far_behind)
+  @outbox.is_last = true
+}
+
+// Others' chatter is skipped unless it fits both the outbox and the allowance. Room is checked
+// first, so that what's skipped is never charged for.
+fn Visitor.queue_chatter(edit self, text: Str, now: MonotonicTime) {
+  if not @outbox.has_room(text, max_size_for_chatter) { return @warn_of_being_behind() }
+  if not try_spend(edit @allowance, text.size + 1, now) { return @warn_of_noise(now) }
+  @outbox.add_line(text)
+}
+
+fn Outbox.has_room(self, text: Str, limit: Size) -> Bool { @text.size + text.size <= limit }
+
+fn Outbox.add_line(edit self, text: Str) { @text.add("{text}\n") }
+
+// Spends nothing if the bytes don't fit, as more than a whole allowance never would.
+fn try_spend(edit allowance: Bucket, bytes: Int, now: MonotonicTime) -> Bool {
+  (allowance.try_take_many(chatter_allowance, now, bytes) catch _ { return false }) is :allowed
+}
+
+// An outbox has this notice at most once.
+fn Visitor.warn_of_being_behind(edit self) {
+  if @outbox.has_missed_chatter { return }
+  @outbox.has_missed_chatter = true
+  @outbox.text.add(behind)
+}
+
+fn Visitor.warn_of_noise(edit self, now: MonotonicTime) {
+  if @told_of_noise_at is some(then) and now - then < time_between_noise_notices { return }
+  @told_of_noise_at = now
+  @outbox.text.add(too_noisy)
 }
