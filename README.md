@@ -139,4 +139,4 @@ The tests in src/main.tests run the server on a simulated network, including pla
 | seats, play, letters | The parts of court: who sits in it, the turns, and what it writes to its judges |
 | courthouse, mail | All the courts, and each connection's outbox |
 | secrecy, replay | The proofs that a court keeps clients and keys secret, and that a magistrate's clients show only through its choices |
-| protocol, talk, main | Parsing commands, one connection, and starting the server |
+| protocol, talk, pacer, main | Parsing commands, one connection, slowing its lines, and starting the server |

@@ -1,23 +1,16 @@
 // Handles one connection. Everything that a visitor is told goes through their outbox, so replies
 // and news stay in order, and a slow reader doesn't hold up the others.
 import net
-import rate_limit { Bucket, BucketLimit }
 import shared_state { Tx }
-import tasks
 import server/config
 import server/listener
 import ./courthouse { Courthouse, Shared }
 import ./guide
 import ./mail { VisitorId }
+import ./pacer { Pacer }
 import ./protocol { Command }
 
 const max_line_size = 512
-
-// Faster lines are slowed down.
-const pace = BucketLimit { n: 10, per: 1s, burst: 50 }
-
-// A hang-up can't be seen until the lines before it have been read, so a backlog has to end.
-const max_time_slowed = 1m
 
 pub const options: listener.Options = listener.Options {
   idle_timeout: 1h,  // A judge may have nothing to type while the others take their turns.
@@ -45,7 +38,7 @@ pub fn handle_connection(edit connection: listener.Connection) {
   if not has_room_for_newcomer() { fail listener.EndReason.full }
   visit = Visit { id: shared_state.change(Shared, (house, _) => house.admit()) }
   tell(visit.id, guide.greeting)
-  var pacer = Pacer { turns: Bucket.full(pace, Clock.monotonic()) }
+  var pacer = Pacer()
   loop {
     outbox = shared_state.change(Shared, (house, _) => house.take_outbox(visit.id))
     connection.send(outbox.text)
@@ -61,34 +54,13 @@ pub fn handle_connection(edit connection: listener.Connection) {
       () => shared_state.read(Shared, house => house.has_mail(visit.id)),
     ) else continue
 
-    if not pacer.wait_for_turn() {
+    if not pacer.admit_line(() => has_more_input(edit connection, visit.id)) {
       tell_and_hang_up(visit.id, "That's too many lines at once. Good day.")
       continue
     }
 
-    if pacer.slowed_since is not none and not has_more_input(edit connection, visit.id) {
-      pacer.slowed_since = none
-    }
-
     obey(visit.id, line) catch refused { tell(visit.id, "Refused: {refused.reason}") }
   }
-}
-
-// Being slowed has a break when no more input is waiting, or when a whole burst has been saved up.
-// One line that needn't wait isn't a break, since the server may only have woken late.
-type Pacer { turns: Bucket, slowed_since: MonotonicTime? = none }
-
-// Returns false if the connection has been slowed for too long.
-fn Pacer.wait_for_turn(edit self) -> Bool {
-  if @turns.is_full(pace, Clock.monotonic()) { @slowed_since = none }
-  while @turns.try_take(pace, Clock.monotonic()) is :wait(delay) {
-    since = @slowed_since else Clock.monotonic()
-    if Clock.monotonic() - since >= max_time_slowed { return false }
-    @slowed_since = since
-    if tasks.sleep(delay) is not :woke { fail listener.EndReason.aborted }
-  }
-
-  true
 }
 
 // Looks without waiting. If the peer has gone, the next read finds that, after this line is obeyed.
