@@ -70,6 +70,8 @@ pub fn Courthouse.disconnect(edit self, edit tx: Tx, id: VisitorId) {
 // Opens the court if nobody is in it yet.
 pub fn Courthouse.join(edit self, edit tx: Tx, id: VisitorId, name: Name, judge: Name) {
   @check_not_seated(id)
+
+  // allow(slow-guard): checking that the visitor is new to the court looks at five seats at most.
   letters = @courts.get_or_insert(name, Court(name, Clock.monotonic())).join(id, judge)
   @seat(id, name)
   @deliver(edit tx, id, letters)
@@ -80,6 +82,8 @@ pub fn Courthouse.resume(edit self, edit tx: Tx, id: VisitorId, name: Name, key:
   claim before Court.resume(_, visitor, given) { visitor == id and given == key }
 
   @check_not_seated(id)
+
+  // allow(slow-guard): checking that the visitor is new to the court looks at five seats at most.
   resumption = @courts.get_to_edit(name)?.resume(id, key)
     else return @tell_and_hang_up(edit tx, id, "Refused: No seat is being kept for that key.")
 
