@@ -26,10 +26,19 @@ pub spec fn Clients.agrees_at(self, seat: Int, other: Clients) -> Bool {
   @by_seat.get(seat) == other.by_seat.get(seat)
 }
 
+// For claims: the villager who won this ruling, if it stands.
+pub spec fn standing_winner(game: Game, at: Int) -> Villager? {
+  ruling = try game.record.rulings.get(at)
+  hearing = try game.hearings.get(at)
+  if not ruling.stands { return none }
+  if ruling.winner is :plaintiff { hearing.case.plaintiff } else { hearing.case.defendant }
+}
+
 // A point for each standing ruling that one of these villagers won.
 pub fn points(game: Game, villagers: [Villager]) -> Int {
+  spec heard = range_list(0, game.hearings.size)
   claim result
-    == range_list(0, game.hearings.size).count(at => is_standing_win(game, at, villagers))
+    == heard.count(at => standing_winner(game, at) is some(winner) and villagers.has(winner))
 
   var total = 0
   for at, ruling in game.record.rulings {
@@ -37,14 +46,6 @@ pub fn points(game: Game, villagers: [Villager]) -> Int {
   }
 
   total
-}
-
-spec fn is_standing_win(game: Game, at: Int, villagers: [Villager]) -> Bool {
-  ruling = game.record.rulings.get(at) else return false
-  hearing = game.hearings.get(at) else return false
-  ruling.stands
-    and ((ruling.winner is :plaintiff and villagers.has(hearing.case.plaintiff))
-      or (ruling.winner is :defendant and villagers.has(hearing.case.defendant)))
 }
 
 pub data Score { seat: Seat, clients: List<Villager>, points: Int, reputation: Int }

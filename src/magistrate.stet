@@ -1,6 +1,6 @@
 // How a magistrate, which is a judge that the server plays, chooses its ruling.
 import ./cases { Villager }
-import ./clients
+import ./clients { standing_winner }
 import ./facts { Side }
 import ./game { Decision, Game }
 import ./record { demands }
@@ -80,14 +80,6 @@ fn weigh(game: Game, decision: Decision, own: [Villager]) -> Prospect? {
   var after = copy game
   _ = after.decide(game.turn(), decision) catch _ { return none }
   Prospect { decision, lead: lead(after, own), reputation: after.judges[game.turn()].reputation }
-}
-
-// For claims: the villager who won this ruling, if it stands.
-spec fn standing_winner(game: Game, at: Int) -> Villager? {
-  ruling = try game.record.rulings.get(at)
-  hearing = try game.hearings.get(at)
-  if not ruling.stands { return none }
-  if ruling.winner is :plaintiff { hearing.case.plaintiff } else { hearing.case.defendant }
 }
 
 fn lead(game: Game, own: [Villager]) -> Int {
