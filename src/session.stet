@@ -57,8 +57,13 @@ pub proof fn seeds_are_kept_apart(names: [Text], public: u64, secret: u64, other
   }
 }
 
-// This is none for someone who joined the court after the game had ended.
-fn seat_of(game: Game, name: Str) -> Seat? { game.judges.find_where(judge => judge.name == name) }
+// Nobody joins during a game, so a judge's name is then just as it was dealt. After the game, a
+// newcomer has no seat, unless they've taken a departed judge's name, which may be in any capitals.
+fn seat_of(game: Game, name: Str) -> Seat? {
+  game.judges.find_where(judge => {
+    judge.name == name or (game.is_over() and judge.name.equals_no_case_ascii(name))
+  })
+}
 
 // ## What a judge is shown
 
@@ -77,14 +82,7 @@ pub fn Session.page(self, name: Str, page: Page) -> Text {
 }
 
 fn Session.own_clients(self, name: Str) -> Text {
-  // After a game, a newcomer may have a departed judge's name, in any capitals.
-  found = if @game.is_over() {
-    @game.judges.find_where(judge => judge.name.equals_no_case_ascii(name))
-  } else {
-    seat_of(@game, name)
-  }
-
-  seat = found else return "You have no clients until the next game."
+  seat = seat_of(@game, name) else return "You have no clients until the next game."
   "Your secret clients are {wording.villagers(@clients.of(seat))}."
 }
 
