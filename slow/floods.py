@@ -15,10 +15,9 @@ import threading
 import time
 
 sys.path.insert(0, str(pathlib.Path(__file__).parent.parent / "test"))
-from harness import Client, server
+from harness import LONG_REMARK, Client, server
 
 PORT = int(os.environ["PORT"])
-LONG_REMARK = f"say {'honk' * 127}\n"
 
 
 def join(court, name):

@@ -10,7 +10,7 @@ import os
 import re
 import time
 
-from harness import Client, Full, server
+from harness import LONG_REMARK, Client, Full, server
 
 PORT = int(os.environ["PORT"])
 
@@ -39,7 +39,7 @@ def seat(port, crowd, count):
 def keep_busy(crowd):
     """Has each ask for much and read nothing, and expects them all to stay."""
     for client in crowd:
-        client.send(f"say {'honk' * 127}\n" * 60 + "rules\n" * 99 + "rules")
+        client.send(LONG_REMARK * 60 + "rules\n" * 99 + "rules")
     time.sleep(12)
     stayed = sum(client.is_connected() for client in crowd)
     assert stayed == len(crowd), f"only {stayed} of {len(crowd)} stayed"

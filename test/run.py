@@ -13,8 +13,8 @@ import itertools
 import os
 import random
 import re
-import socket
-import subprocess
+
+from harness import Client, server
 
 PORT = int(os.environ["PORT"])
 GAMES = 60
@@ -84,24 +84,11 @@ class Referee:
         return sum(each.stands and each.winner in clients for each in self.rulings.values())
 
 
-class Player:
+class Player(Client):
     def __init__(self, name):
+        super().__init__(PORT, poor_link=False)
         self.name = name
         self.reputation = 2
-        self.socket = socket.create_connection(("127.0.0.1", PORT), timeout=30)
-        self.lines = self.socket.makefile(encoding="utf-8")
-
-    def send(self, line):
-        self.socket.sendall(line.encode() + b"\n")
-
-    def read_through(self, *words):
-        """Returns what arrives, to the end of the first line that has one of the words."""
-        text = ""
-        for line in self.lines:
-            text += line
-            if any(word in line for word in words):
-                return text
-        raise AssertionError(f"the server hung up before {words}, after: {text}")
 
 
 def cited(label, text):
@@ -341,11 +328,7 @@ def play_with_magistrates(number):
     return seen
 
 
-server = subprocess.Popen(
-    [os.environ["PROGRAM"], "--listen", f"127.0.0.1:{PORT}"], stdout=subprocess.PIPE
-)
-try:
-    assert server.stdout.readline().startswith(b"listening on")
+with server(PORT):
     with concurrent.futures.ThreadPoolExecutor(GAMES) as pool:
         counts, deals = zip(*pool.map(play, range(GAMES)))
         counts += tuple(pool.map(play_with_magistrates, range(GAMES)))
@@ -357,7 +340,3 @@ try:
     # Five judges have 120 orders and 113,400 deals of clients, so few of their 20 games should match.
     orders, clients = zip(*(deal for deal in deals if len(deal[0]) == 5))
     assert len(set(orders)) >= 8 and len(set(clients)) >= 16, deals
-    server.terminate()
-    assert server.wait(10) == 0
-finally:
-    server.kill()
