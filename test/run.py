@@ -95,13 +95,18 @@ def cited(label, text):
     return [int(number) for number in re.findall(rf"{label}\s*#(\d+)", text)]
 
 
+def cases_on_docket(text):
+    """Yields each case's letter, parties and facts, and its note of what binds it."""
+    pattern = r"([ABC])\. .*\n +for (\w+): +(.*)\n +for (\w+): +(.*)\n +(.*)"
+    for letter, plaintiff, pro, defendant, con, note in re.findall(pattern, text):
+        facts = (frozenset(pro.split(" + ")), frozenset(con.split(" + ")))
+        yield letter, (plaintiff, defendant), facts, note
+
+
 def checked_cases(text, referee):
     """Returns each case's letter, parties and facts, and checks what's said to bind it."""
-    pattern = r"([ABC])\. .*\n +for (\w+): +(.*)\n +for (\w+): +(.*)\n +(.*)"
     docket = []
-    for letter, plaintiff, pro, defendant, con, note in re.findall(pattern, text):
-        parties = (plaintiff, defendant)
-        facts = (frozenset(pro.split(" + ")), frozenset(con.split(" + ")))
+    for letter, parties, facts, note in cases_on_docket(text):
         for side in (0, 1):
             is_bound = note.startswith(f"BOUND for {parties[side]} ")
             assert (cited("", note) if is_bound else []) == referee.against(facts, 1 - side), text
@@ -215,15 +220,6 @@ def play(number):
     return seen, (tuple(each.name for each in order), tuple(each.clients for each in order))
 
 
-def cases_on_docket(text):
-    """Returns each case's parties and facts."""
-    pattern = r"[ABC]\. .*\n +for (\w+): +(.*)\n +for (\w+): +(.*)"
-    return [
-        ((plaintiff, defendant), (frozenset(pro.split(" + ")), frozenset(con.split(" + "))))
-        for plaintiff, pro, defendant, con in re.findall(pattern, text)
-    ]
-
-
 def verdicts_in(text):
     """Yields each verdict's judge, case and winning side. The clerk's judge is empty."""
     pattern = r"(?m)^(?:Judge (\w+)|The clerk.*) finds for (\w+).*\n.* (\w+) v\. (\w+): (.*)"
@@ -267,7 +263,8 @@ def check_magistrates(replies, magistrates, seen):
     """No docket is shown on a magistrate's turn, so this tries each that it could have had."""
     referee, docket = Referee(), []
     for reply in replies:
-        verdicts, next_docket, turns = list(verdicts_in(reply)), cases_on_docket(reply), []
+        verdicts, turns = list(verdicts_in(reply)), []
+        next_docket = [(parties, facts) for _, parties, facts, _ in cases_on_docket(reply)]
         cases = [case for _, case, _ in verdicts] + next_docket
         for judge, case, side in verdicts:
             worth = {}
