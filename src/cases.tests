@@ -1,3 +1,13 @@
+// Other modules' tests write their cases with this.
+pub fn suit(
+  plaintiff: Villager,
+  defendant: Villager,
+  facts: [Fact],
+  charge: Charge = :snoring_pie,
+) -> Case {
+  Case { charge, plaintiff, defendant, facts: Set.of(facts) }
+}
+
 test "every villager sues and is sued equally often, and every case has two sides" (seed: Int) {
   var rng = random.new(seed)
   cast = Villager.all[..each(6, 8, 10)]

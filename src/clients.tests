@@ -1,5 +1,4 @@
-import ./cases { Case }
-import ./facts { Fact }
+import ./cases { suit }
 import ./game { Decision }
 
 test "every villager in a game is the client of exactly one judge" (seed: Int) {
@@ -12,15 +11,15 @@ test "every villager in a game is the client of exactly one judge" (seed: Int) {
   }
 }
 
-fn suit(plaintiff: Villager, defendant: Villager) -> Case {
-  Case { charge: :snoring_pie, plaintiff, defendant, facts: Set.of([Fact.night, Fact.custom]) }
-}
-
 test "a revived ruling scores again, and an overturned one doesn't" {
   clients = Clients { by_seat: [[:agnes, :barnaby], [:clover, :dunstan], [:edith, :fergus]] }
   var game = Game(
     ["Ann", "Bo", "Cy"],
-    [suit(:agnes, :clover), suit(:edith, :dunstan), suit(:barnaby, :fergus)],
+    [
+      suit(:agnes, :clover, [:night, :custom]),
+      suit(:edith, :dunstan, [:night, :custom]),
+      suit(:barnaby, :fergus, [:night, :custom]),
+    ],
   )
   _ = game.decide(0, Decision { slot: 0, winner: :plaintiff })
   _ = game.decide(1, Decision { slot: 0, winner: :defendant, may_overturn: true })

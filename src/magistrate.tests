@@ -1,11 +1,6 @@
-import ./cases { Case }
-import ./facts { Fact }
+import ./cases { suit }
 
 const owls_clients: List<Villager> = [:agnes, :barnaby]
-
-fn suit(plaintiff: Villager, defendant: Villager, facts: [Fact]) -> Case {
-  Case { charge: :snoring_pie, plaintiff, defendant, facts: Set.of(facts) }
-}
 
 // Takes Owl's turn. Returns the letter and the winner, and the lead and reputation that are left.
 fn owl_rules(take game: Game, temper: Temper) -> (Text, Int, Int) {

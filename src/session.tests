@@ -1,5 +1,4 @@
-import ./cases { Charge, Villager }
-import ./facts { Fact }
+import ./cases { suit }
 
 // ## The deal
 
@@ -102,15 +101,6 @@ test "a magistrate's turn is just as if a person with its clients had typed its 
 }
 
 // ## Pondering
-
-fn suit(
-  plaintiff: Villager,
-  defendant: Villager,
-  facts: [Fact],
-  charge: Charge = :snoring_pie,
-) -> Case {
-  Case { charge, plaintiff, defendant, facts: Set.of(facts) }
-}
 
 fn overturning(slot: Size, winner: Party) -> Finding {
   Finding { slot, winner, may_overturn: true }

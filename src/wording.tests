@@ -1,8 +1,5 @@
+import ./cases { suit }
 import ./game { Decision }
-
-fn suit(plaintiff: Villager, defendant: Villager, facts: [Fact]) -> Case {
-  Case { charge: :snoring_pie, plaintiff, defendant, facts: Set.of(facts) }
-}
 
 // Ruling #1 has been made for Agnes, and it binds the first and last of the cases that are left.
 fn after_one_ruling() -> Game {
