@@ -105,11 +105,21 @@ test "of six judges who join at once, five get a seat" {
 
 // ## Playing
 
-// Starts a game, and returns the judges in the order of their turns.
-fn start_game(judges: [Str]) -> List<Text> {
-  for judge in judges { _ = join(judge) }
+// Joins, and returns the line that resumes the seat.
+fn join_for_ticket(judge: Str) -> Text { between(join(judge), "reconnect and type `", "`") }
+
+// `order` has the judges in the order of their turns, and `tickets` the lines that resume seats.
+data StartedGame { order: List<Text>, tickets: Map<Text, Text> }
+
+// These judges join any who are there, start a game, and read its opening.
+fn start_game(judges: [Str]) -> StartedGame {
+  tickets = Map.of(judges, judge => ("{judge}", join_for_ticket(judge)))
   opening = send(judges[0], "start")
   for judge in judges { _ = receive(judge) }
+  StartedGame { order: order_of_turns(opening), tickets }
+}
+
+fn order_of_turns(opening: Str) -> List<Text> {
   between(opening, "in this order: ", ".").split_text(", ").map(name => "{name}")
 }
 
@@ -133,7 +143,7 @@ test "a game needs three judges, and then shuts its doors" {
 
 test "judges who follow the precedents that are named play to the end, and can play again" {
   with_server(() => {
-    order = start_game(["Ann", "Bo", "Cy", "Di", "Ed"][..each(3, 4, 5)])
+    order = start_game(["Ann", "Bo", "Cy", "Di", "Ed"][..each(3, 4, 5)]).order
     var reply = ""
     for turn in 0..6 * order.size {
       judge = order[turn % order.size]
@@ -154,7 +164,7 @@ test "judges who follow the precedents that are named play to the end, and can p
 
 test "when every judge rules twice at once, the rulings are still made in turn" {
   with_server(() => {
-    order = start_game(["Ann", "Bo", "Cy"])
+    order = start_game(["Ann", "Bo", "Cy"]).order
     twice = "overturn a plaintiff\noverturn a plaintiff"
     replies = simulate(only: [], () => tasks.map(order, judge => send(judge, twice)))
 
@@ -167,7 +177,7 @@ test "when every judge rules twice at once, the rulings are still made in turn" 
 
 test "a ruling is refused for its case, then for its party, and only then for being out of turn" {
   with_server(() => {
-    order = start_game(["Ann", "Bob", "Cy"])
+    order = start_game(["Ann", "Bob", "Cy"]).order
     for line in ["rule D plaintiff", "rule D Jasper"] {
       expect send(order[1], line) == "Refused: No case on the docket has that letter.\n"
     }
@@ -194,7 +204,7 @@ test "`for` may have capitals, and no other word will do" {
 
 test "an overturned ruling stays in the record under its number" {
   with_server(() => {
-    order = start_game(["Ann", "Bo", "Cy"])
+    order = start_game(["Ann", "Bo", "Cy"]).order
     expect send(order[0], "record") == "The record is empty.\n"
 
     // Each judge overturns what they can afford to, until one has.
@@ -228,7 +238,7 @@ test "an overturned ruling stays in the record under its number" {
 
 test "each judge is told their own clients, and only they hear it" {
   with_server(() => {
-    order = start_game(["Ann", "Bo", "Cy"])
+    order = start_game(["Ann", "Bo", "Cy"]).order
     pairs = order.map(judge => between(send(judge, "clients"), "clients are ", "."))
     expect pairs.join(" and ").split_text(" and ").list().sorted()
       == ["Agnes", "Barnaby", "Clover", "Dunstan", "Edith", "Fergus"]
@@ -254,14 +264,14 @@ test "each game in a court has its own order of turns, cases and clients" {
     judges: List<Str> = ["Ann", "Bo", "Cy"]
     for judge in judges { _ = join(judge) }
 
-    var orders = Set<Text>(), cases = Set<Text>(), clients_of_first_seat = Set<Text>()
+    var orders = Set<List<Text>>(), cases = Set<Text>(), clients_of_first_seat = Set<Text>()
     for _ in 0..8 {
       opening = send("Ann", "start")
       for judge in judges { _ = receive(judge) }
-      order = between(opening, "in this order: ", ".")
+      order = order_of_turns(opening)
       orders.add(order)
       cases.add(between(opening, "\nA. ", "\nC. "))
-      clients_of_first_seat.add(send(order.cut(',').0, "clients"))
+      clients_of_first_seat.add(send(order[0], "clients"))
       play_out(judges)
       for judge in judges { _ = receive(judge) }
     }
@@ -275,7 +285,7 @@ test "the bench shows who is here, and how the game stands" {
     _ = join("Ann")
     expect send("Ann", "bench") == "On the bench: Ann.\n"
     expect send("Ann", "docket").starts_with("Refused: No game is under way.")
-    order = start_game(["Bo", "Cy"])
+    order = start_game(["Bo", "Cy"]).order
     expect send("Bo", "bench").lines() == [
       "On the bench: Ann, Bo, Cy.",
       "Reputation: {order[0]} 2, {order[1]} 2, {order[2]} 2.",
@@ -305,7 +315,7 @@ test "a remark has one space between its words, and none around them" {
 
 test "a judge has two minutes, and then three calls for the clerk take just that turn" {
   with_server(() => {
-    order = start_game(["Ann", "Bo", "Cy"])
+    order = start_game(["Ann", "Bo", "Cy"]).order
     wait(100s)
     expect send(order[1], "clerk")
       == "Refused: Judge {order[0]} may think for another 20 seconds.\n"
@@ -319,7 +329,7 @@ test "a judge has two minutes, and then three calls for the clerk take just that
 
 test "until the clerk is called, a judge may ponder and rule however long they've taken" {
   with_server(() => {
-    order = start_game(["Ann", "Bob", "Cy"])
+    order = start_game(["Ann", "Bob", "Cy"]).order
     wait(each(3m, 11m, 50m), jumps: 10)
     expect send(order[0], "ponder A plaintiff").ends_with(nothing_entered)
     expect send(order[0], "{each("rule", "overturn")} A plaintiff").contains("\n  Entered:    #1 ")
@@ -331,7 +341,7 @@ test "until the clerk is called, a judge may ponder and rule however long they'v
 
 test "the clerk takes every turn of a judge who has left" {
   with_server(() => {
-    order = start_game(["Ann", "Bo", "Cy"])
+    order = start_game(["Ann", "Bo", "Cy"]).order
     expect send(order[2], "leave") == "You have left the court of garden.\n"
     expect send(order[2], "join garden {order[2]}").contains("in the middle of a game")
     expect receive(order[1]) == "Judge {order[2]} has left.\n"
@@ -362,14 +372,11 @@ test "after a game, a departed judge's name shows the same clients in any capita
 
 test "a court closes when its last judge leaves" {
   with_server(() => {
-    for judge in start_game(["Ann", "Bo", "Cy"]) { _ = send(judge, "leave") }
+    for judge in start_game(["Ann", "Bo", "Cy"]).order { _ = send(judge, "leave") }
     expect join("Ann").contains("On the bench: Ann.\n")
     expect send("Ann", "record").starts_with("Refused: No game")
   })
 }
-
-// Joins, and returns the line that resumes the seat.
-fn join_for_ticket(judge: Str) -> Text { between(join(judge), "reconnect and type `", "`") }
 
 test "a judge who is cut off resumes with their key, and with nothing else" {
   with_server(() => {
@@ -399,10 +406,7 @@ test "a judge who is cut off resumes with their key, and with nothing else" {
 
 test "a judge who quits a game keeps their seat" {
   with_server(() => {
-    tickets = Map.of(["Ann", "Bob", "Cy"], judge => ("{judge}", join_for_ticket(judge)))
-    order =
-      between(send("Ann", "start"), "in this order: ", ".").split_text(", ").map(name => "{name}")
-    for judge in order { _ = receive(judge) }
+    StartedGame { order, tickets } = start_game(["Ann", "Bob", "Cy"])
     docket = send(order[1], "docket")
     expect docket.starts_with("\n=== Turn 1 of 18")
     expect send_last(order[1], "quit") == "Good day.\n"
@@ -414,10 +418,7 @@ test "a judge who quits a game keeps their seat" {
 
 test "others' remarks don't keep a silent judge connected, but their seat is kept" {
   with_server(() => {
-    tickets = Map.of(["Ann", "Bob", "Cy"], judge => ("{judge}", join_for_ticket(judge)))
-    order =
-      between(send("Ann", "start"), "in this order: ", ".").split_text(", ").map(name => "{name}")
-    for judge in order { _ = receive(judge) }
+    StartedGame { order, tickets } = start_game(["Ann", "Bob", "Cy"])
     hello = "{order[1]} says: hello\n"
     cut_off = "Judge {order[0]} has been cut off, and their seat is being kept.\n"
     for minutes in [21, 42, 63] {
@@ -463,7 +464,7 @@ test "when several connections resume one seat at once, one is left in it" {
 test "a deserted game is kept for an hour, and for as long as anyone is back" {
   with_server(() => {
     ticket = join_for_ticket("Ann")
-    for judge in start_game(["Bo", "Cy"]) { close(judge) }
+    for judge in start_game(["Bo", "Cy"]).order { close(judge) }
     wait(58m, jumps: 10)
     expect send("Ann", ticket).contains("Judge Ann is back.")
     wait(10m, jumps: 10)
@@ -504,9 +505,7 @@ test "after a game, a seat is kept until someone joins or starts another" {
 
 test "talking and resuming buy a judge no time, and the next turn has its own two minutes" {
   with_server(() => {
-    tickets = Map.of(["Ann", "Bo", "Cy"], judge => ("{judge}", join_for_ticket(judge)))
-    order =
-      between(send("Ann", "start"), "in this order: ", ".").split_text(", ").map(name => "{name}")
+    StartedGame { order, tickets } = start_game(["Ann", "Bo", "Cy"])
     wait(119s)
     _ = send("new", "{tickets[order[0]]}\nsay one moment")
     expect send(order[1], "clerk").ends_with("may think for another 1 second.\n")
@@ -646,7 +645,7 @@ test "one person plays whole games, and gets the verdicts in order and then one 
       var heard = send("Ann", "start")
       expect heard.starts_with("\nAll rise! ")
         and heard.lines()[2].starts_with("Your secret clients")
-      order = between(heard, "in this order: ", ".").split_text(", ").map(name => "{name}")
+      order = order_of_turns(heard)
       expect order.sorted() == ["Ann", "Mole", "Owl"]
 
       var expected = List<Text>()
@@ -749,7 +748,7 @@ test "help lists pondering, which is refused as overturning is" {
     no_game = "Refused: No game is under way. Type `start` to begin one.\n"
     expect send("Ann", "ponder A plaintiff") == no_game
 
-    order = start_game(["Bo", "Cy"])
+    order = start_game(["Bo", "Cy"]).order
     _ = receive("Ann")
     expect send(order[1], "ponder A plaintiff") == "Refused: It's Judge {order[0]}'s turn.\n"
     expect send(order[0], "ponder D plaintiff")
@@ -764,7 +763,7 @@ test "help lists pondering, which is refused as overturning is" {
 
 test "pondering changes no page, nobody else hears of it, and overturning gives everyone its verdict" {
   with_server(() => {
-    order = start_game(["Ann", "Bo", "Cy"])
+    order = start_game(["Ann", "Bo", "Cy"]).order
     pages = send(order[0], "docket\nrecord\nbench")
     shown = send(order[0], "ponder b plaintiff")
     expect send(order[0], "ponder a defendant\nponder c plaintiff").count(nothing_entered) == 2
@@ -779,7 +778,7 @@ test "pondering changes no page, nobody else hears of it, and overturning gives 
 
 test "pondering stops before the turn of a judge who has left" {
   with_server(() => {
-    order = start_game(["Ann", "Bo", "Cy"])
+    order = start_game(["Ann", "Bo", "Cy"]).order
     shown = send(order[0], "ponder b plaintiff")
     _ = send(order[1], "leave")
     expect send(order[0], "ponder b plaintiff") == "Judge {order[1]} has left.\n{shown}"
@@ -797,7 +796,7 @@ test "pondering stops before a magistrate's turn" {
 
 test "pondering buys a judge no time" {
   with_server(() => {
-    order = start_game(["Ann", "Bo", "Cy"])
+    order = start_game(["Ann", "Bo", "Cy"]).order
     wait(119s)
     expect send(order[1], "clerk").ends_with("may think for another 1 second.\n")
     expect send(order[0], "ponder a plaintiff").ends_with(nothing_entered)
@@ -808,7 +807,7 @@ test "pondering buys a judge no time" {
 
 test "when every judge ponders and rules at once, each is shown only their own ruling, as it's then made" {
   with_server(() => {
-    order = start_game(["Ann", "Bo", "Cy"])
+    order = start_game(["Ann", "Bo", "Cy"]).order
     lines = "ponder a plaintiff\noverturn a plaintiff"
     replies = simulate(only: [], () => tasks.map(order, judge => send(judge, lines)))
 
@@ -973,20 +972,16 @@ test "a rival who floods the court from one new connection after another cuts no
 
 const too_noisy = "The court is too noisy, so you have missed some remarks, comings or goings.\n"
 
-// Starts a game that has been quiet for a minute. Returns the judges in the order of their turns,
-// and the line that resumes the first one's seat.
-fn start_quiet_game() -> (Text, Text, Text, Text) {
-  tickets = Map.of(["Ann", "Bob", "Cy"], judge => ("{judge}", join_for_ticket(judge)))
-  opening = send("Ann", "start")
-  order = between(opening, "in this order: ", ".").split_text(", ").map(name => "{name}")
-  for judge in order { _ = receive(judge) }
+// After a quiet minute, the joining has been forgotten, and every allowance is full.
+fn start_quiet_game() -> StartedGame {
+  game = start_game(["Ann", "Bob", "Cy"])
   wait(1m)
-  (order[0], order[1], order[2], tickets[order[0]])
+  game
 }
 
 test "each judge hears the others' remarks up to an allowance, and all of their own" {
   with_server(() => {
-    (first, second, third, _) = start_quiet_game()
+    [first, second, third] = start_quiet_game().order else panic("there are three judges")
     from_first = "{first} says: {long_remark}\n"
     expect send(first, longest_remarks) == from_first.repeat(45)
     for judge in [second, third] { expect receive(judge) == from_first.repeat(31) + too_noisy }
@@ -1005,7 +1000,8 @@ type Flood = remarks_by_resuming | remarks | resuming
 
 test "after any flood, a judge who reads 2,000 bytes a second sees their turn within 15 seconds" {
   with_server(() => {
-    (first, second, _, ticket) = start_quiet_game()
+    StartedGame { order, tickets } = start_quiet_game()
+    ticket = tickets[order[0]]
     var rival = "rival"
     match each(Flood.all) {
       :remarks_by_resuming => for i in 0..20 {
@@ -1013,7 +1009,7 @@ test "after any flood, a judge who reads 2,000 bytes a second sees their turn wi
         _ = send(rival, "{ticket}\n{longest_remarks}")
       }
       :remarks => {
-        rival = first
+        rival = order[0]
         for _ in 0..20 { _ = send_for_lines(rival, longest_remarks, 45) }
       }
       :resuming => {
@@ -1026,26 +1022,26 @@ test "after any flood, a judge who reads 2,000 bytes a second sees their turn wi
     }
 
     _ = send(rival, "rule a plaintiff")
-    heard = receive(second)
-    expect heard.contains("\nJudge {first} finds for") and heard.contains("\nYour turn.")
+    heard = receive(order[1])
+    expect heard.contains("\nJudge {order[0]} finds for") and heard.contains("\nYour turn.")
     expect heard.size <= 15 * 2000
   })
 }
 
 test "a judge who reads nothing through 9,000 remarks and 75 seconds stays connected" {
   with_server(() => {
-    (_, second, _, ticket) = start_quiet_game()
+    StartedGame { order, tickets } = start_quiet_game()
+    ticket = tickets[order[0]]
     for i in 0..200 { _ = send("rival{i}", "{ticket}\n{longest_remarks}") }
     wait(75s)
-    _ = receive(second)
-    expect send(second, "bench").starts_with("On the bench: Ann, Bob, Cy.\n")
+    _ = receive(order[1])
+    expect send(order[1], "bench").starts_with("On the bench: Ann, Bob, Cy.\n")
   })
 }
 
 test "half an hour of ordinary talk is heard in full" {
   with_server(() => {
-    (first, second, third, _) = start_quiet_game()
-    judges = [first, second, third]
+    judges = start_quiet_game().order
     remark = "x".repeat(60)
     var heard: List<Text> = ["", "", ""]
     for _ in 0..360 {
