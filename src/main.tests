@@ -931,7 +931,7 @@ test "a typing slip keeps the connection open, and quit closes it" {
   })
 }
 
-test "a flood is slowed down, and a connection that has stopped reading is closed" {
+test "a flood is slowed down, and nobody is cut off for it" {
   with_server(() => {
     for judge in ["Ann", "Bo", "Cy"] { _ = join(judge) }
     _ = receive("Ann")
@@ -943,9 +943,17 @@ test "a flood is slowed down, and a connection that has stopped reading is close
 
     elapsed_ms = checkpoint().at - started
     expect elapsed_ms > 35_000
+    wait(70s)
+    expect send("Ann", "bench") == "On the bench: Ann, Bo, Cy.\n"
+  })
+}
 
-    // The listener gives up on a connection that reads nothing for a minute. Only Cy's own
-    // commands can leave enough waiting for that.
+test "a connection that has stopped reading is closed after a minute" {
+  with_server(() => {
+    for judge in ["Ann", "Bo", "Cy"] { _ = join(judge) }
+    _ = receive("Ann")
+
+    // Only Cy's own commands can leave more waiting than the network will hold.
     _ = write_bytes("Cy", "rules\n".repeat(100), 0s)
     wait(50s)
     expect send("Ann", "bench") == "On the bench: Ann, Bo, Cy.\n"
