@@ -2,40 +2,16 @@
 import tasks
 import server/scenarios { checkpoint, close, send_sigterm, wait, write_bytes, write_bytes_until }
 import ./facts { Side }
+import ./scenes/helpers {
+  StartedGame, between, join, join_for_ticket, order_of_turns, outline, play_out, receive, send,
+  send_for_lines, send_last, sit_alone, start_game,
+}
 
 with scenarios
 
-fn with_server(scenario: fn()) {
+pub fn with_server(scenario: fn()) {
   scenarios.run(main, settings: ["--listen", "127.0.0.1:8090"], scenario)
 }
-
-// Sends a line on the named connection, which stays open, and returns all that has arrived on it.
-fn send(connection: Str, line: Str) -> Text {
-  write_bytes(connection, "{line}\n", 1s).bytes().utf8_lossy()
-}
-
-fn receive(connection: Str) -> Text { write_bytes(connection, "", 200ms).bytes().utf8_lossy() }
-
-// Like `send`, for a line that has to end the connection.
-fn send_last(connection: Str, line: Str) -> Text {
-  reply = write_bytes(connection, "{line}\n", 1s)
-  expect reply.is_closed()
-  reply.bytes().utf8_lossy()
-}
-
-// Sends the lines, and waits for this many to arrive, however much they're slowed.
-fn send_for_lines(connection: Str, lines: Str, count: Size) -> Text {
-  reply = write_bytes_until(
-    connection,
-    lines,
-    1m,
-    so_far => so_far.bytes().count(byte => byte == '\n') >= count,
-  )
-  reply.bytes().utf8_lossy()
-}
-
-// Each judge has a connection of the same name.
-fn join(judge: Str) -> Text { send(judge, "join garden {judge}") }
 
 // ## Joining
 
@@ -104,28 +80,6 @@ test "of six judges who join at once, five get a seat" {
 }
 
 // ## Playing
-
-// Joins, and returns the line that resumes the seat.
-fn join_for_ticket(judge: Str) -> Text { between(join(judge), "reconnect and type `", "`") }
-
-// `order` has the judges in the order of their turns, and `tickets` the lines that resume seats.
-data StartedGame { order: List<Text>, tickets: Map<Text, Text> }
-
-// These judges join any who are there, start a game, and read its opening.
-fn start_game(judges: [Str]) -> StartedGame {
-  tickets = Map.of(judges, judge => ("{judge}", join_for_ticket(judge)))
-  opening = send(judges[0], "start")
-  for judge in judges { _ = receive(judge) }
-  StartedGame { order: order_of_turns(opening), tickets }
-}
-
-fn order_of_turns(opening: Str) -> List<Text> {
-  between(opening, "in this order: ", ".").split_text(", ").map(name => "{name}")
-}
-
-fn between(text: Str, start: Str, end: Str) -> Text {
-  (text.cut_text(start).1 else panic("no `{start}` in {text}")).cut_text(end).0
-}
 
 test "a game needs three judges, and then shuts its doors" {
   with_server(() => {
@@ -248,15 +202,6 @@ test "each judge is told their own clients, and only they hear it" {
     expect receive(order[1]).contains("Your turn. Your secret clients are {pairs[1]}.")
     expect not receive(order[2]).contains("secret")
   })
-}
-
-// Lets the sitting judge rule, whoever that is, until the game is over.
-fn play_out(judges: [Str]) {
-  loop {
-    for judge in judges {
-      if send(judge, "rule a plaintiff\nrule a defendant").contains("The court rises") { return }
-    }
-  }
 }
 
 test "each game in a court has its own order of turns, cases and clients" {
@@ -519,13 +464,6 @@ test "talking and resuming buy a judge no time, and the next turn has its own tw
 
 const full_roll_call = "On the bench: Ann, Owl (bold magistrate), Mole (timid magistrate)."
 
-// Ann joins, and appoints Owl and Mole. Returns the line that resumes her seat.
-fn sit_alone() -> Text {
-  ticket = join_for_ticket("Ann")
-  _ = send("Ann", "appoint Owl\nappoint Mole timid")
-  ticket
-}
-
 test "help and the rules tell of magistrates" {
   with_server(() => {
     help = send("Ann", "help")
@@ -622,19 +560,6 @@ test "when five people join and appoint at once, people get every seat" {
     bench = send("Ann", "bench")
     expect bench.count(", judge") == 4 and not bench.contains("magistrate")
   })
-}
-
-// The verdicts' authors and numbers, the dockets' turns and the scores' heading, in order.
-fn outline(heard: Str) -> List<Text> {
-  var items = List<Text>()
-  for line in heard.lines() {
-    if line.cut_text(" finds for ") is (author, some(_)) { items.push(author) }
-    if line.starts_with("  Entered:") { items.push("#{between(line, "#", " ")}") }
-    if line.starts_with("=== Turn ") { items.push(between(line, "=== ", ":")) }
-    if line.starts_with("=== The court rises") { items.push("scores") }
-  }
-
-  items
 }
 
 test "one person plays whole games, and gets the verdicts in order and then one docket" {
