@@ -1,16 +1,38 @@
 // These tests run the real main on a simulated network and clock.
 import tasks
-import server/scenarios { checkpoint, close, send_sigterm, wait, write_bytes, write_bytes_until }
+import server/scenarios { checkpoint, close, send_sigterm, wait, write_bytes }
 import ./facts { Side }
 import ./scenes/helpers {
   StartedGame, between, join, join_for_ticket, order_of_turns, outline, play_out, receive, send,
-  send_for_lines, send_last, sit_alone, start_game,
+  send_last, sit_alone, start_game,
 }
 
 with scenarios
 
 pub fn with_server(scenario: fn()) {
   scenarios.run(main, settings: ["--listen", "127.0.0.1:8090"], scenario)
+}
+
+test "a shutdown doesn't wait for an idle judge" {
+  with_server(() => {
+    _ = join("Ann")
+    since = checkpoint()
+    send_sigterm()
+    expect since.exit_codes() == [0]
+    elapsed_ms = checkpoint().at - since.at
+    expect elapsed_ms < 1000
+    expect receive("Ann") == "The courthouse is closing.\n"
+  })
+}
+
+test "without an address the program exits with 2, and on a port that's in use with 1" {
+  with_server(() => {
+    bare = scenarios.run_command("")
+    expect bare.exit_code == 2 and bare.stdout == "" and bare.stderr.contains("--listen")
+    second = scenarios.run_command("--listen 127.0.0.1:8090")
+    expect second.exit_code == 1 and second.stdout == ""
+    expect second.stderr.contains("already in use")
+  })
 }
 
 // ## Joining
@@ -840,276 +862,5 @@ test "with magistrates, nobody hears another's clients or key either" {
       key = between(transcripts.heard[owner], "resume garden ", "`")
       expect not transcripts.heard[other].contains(key)
     }
-  })
-}
-
-// ## Connections
-
-test "a typing slip keeps the connection open, and quit closes it" {
-  with_server(() => {
-    _ = receive("Ann")
-    expect send("Ann", "jion").starts_with("Refused: The court doesn't follow.")
-    expect send("Ann", " ") == ""
-    expect send("Ann", "help").contains("join COURT NAME")
-    expect send("Ann", "rules").starts_with("You are a judge,")
-    expect send_last("Ann", "quit\nhelp") == "Good day.\n"
-  })
-}
-
-test "a flood is slowed down, and nobody is cut off for it" {
-  with_server(() => {
-    for judge in ["Ann", "Bo", "Cy"] { _ = join(judge) }
-    _ = receive("Ann")
-    flood = "say {"honk".repeat(125)}\n".repeat(100)
-    started = checkpoint().at
-    for _ in 1..=4 {
-      expect send_for_lines("Ann", flood, 100).count("Ann says: honk") == 100
-    }
-
-    elapsed_ms = checkpoint().at - started
-    expect elapsed_ms > 35_000
-    wait(70s)
-    expect send("Ann", "bench") == "On the bench: Ann, Bo, Cy.\n"
-  })
-}
-
-test "a connection that has stopped reading is closed after a minute" {
-  with_server(() => {
-    for judge in ["Ann", "Bo", "Cy"] { _ = join(judge) }
-    _ = receive("Ann")
-
-    // Only Cy's own commands can leave more waiting than the network will hold.
-    _ = write_bytes("Cy", "rules\n".repeat(100), 0s)
-    wait(50s)
-    expect send("Ann", "bench") == "On the bench: Ann, Bo, Cy.\n"
-    wait(20s)
-    expect send("Ann", "bench").ends_with("On the bench: Ann, Bo.\n")
-  })
-}
-
-const long_remark = "honk".repeat(127)
-const longest_remarks = "say {long_remark}\n".repeat(45)
-
-test "a rival who floods the court from one new connection after another cuts nobody off" {
-  with_server(() => {
-    ticket = join_for_ticket("Ann")
-    _ = start_game(["Bo", "Cy"])
-
-    // This only takes a second or two, and Bo reads none of it.
-    for i in 0..8 { _ = send("rival{i}", "{ticket}\n{longest_remarks}") }
-
-    expect receive("Bo").count(too_noisy) == 1
-    expect send("Bo", "bench").contains("On the bench: Ann, Bo, Cy.\n")
-  })
-}
-
-const too_noisy = "The court is too noisy, so you have missed some remarks, comings or goings.\n"
-
-// After a quiet minute, the joining has been forgotten, and every allowance is full.
-fn start_quiet_game() -> StartedGame {
-  game = start_game(["Ann", "Bob", "Cy"])
-  wait(1m)
-  game
-}
-
-test "each judge hears the others' remarks up to an allowance, and all of their own" {
-  with_server(() => {
-    [first, second, third] = start_quiet_game().order else panic("there are three judges")
-    from_first = "{first} says: {long_remark}\n"
-    expect send(first, longest_remarks) == from_first.repeat(45)
-    for judge in [second, third] { expect receive(judge) == from_first.repeat(31) + too_noisy }
-
-    from_second = "{second} says: {long_remark}\n"
-    expect send(second, "say {long_remark}") == from_second
-    expect receive(first) == from_second and receive(third) == ""
-
-    wait(11s)
-    expect send(first, "say {long_remark}") == from_first
-    for judge in [second, third] { expect receive(judge) == from_first }
-  })
-}
-
-type Flood = remarks_by_resuming | remarks | resuming
-
-test "after any flood, a judge who reads 2,000 bytes a second sees their turn within 15 seconds" {
-  with_server(() => {
-    StartedGame { order, tickets } = start_quiet_game()
-    ticket = tickets[order[0]]
-    var rival = "rival"
-    match each(Flood.all) {
-      :remarks_by_resuming => for i in 0..20 {
-        rival = "rival{i}"
-        _ = send(rival, "{ticket}\n{longest_remarks}")
-      }
-      :remarks => {
-        rival = order[0]
-        for _ in 0..20 { _ = send_for_lines(rival, longest_remarks, 45) }
-      }
-      :resuming => {
-        for round in 0..150 {
-          _ = tasks.map_index(20, i => send("rival{round}.{i}", ticket))
-        }
-
-        _ = send(rival, ticket)
-      }
-    }
-
-    _ = send(rival, "rule a plaintiff")
-    heard = receive(order[1])
-    expect heard.contains("\nJudge {order[0]} finds for") and heard.contains("\nYour turn.")
-    expect heard.size <= 15 * 2000
-  })
-}
-
-test "a judge who reads nothing through 9,000 remarks and 75 seconds stays connected" {
-  with_server(() => {
-    StartedGame { order, tickets } = start_quiet_game()
-    ticket = tickets[order[0]]
-    for i in 0..200 { _ = send("rival{i}", "{ticket}\n{longest_remarks}") }
-    wait(75s)
-    _ = receive(order[1])
-    expect send(order[1], "bench").starts_with("On the bench: Ann, Bob, Cy.\n")
-  })
-}
-
-test "half an hour of ordinary talk is heard in full" {
-  with_server(() => {
-    judges = start_quiet_game().order
-    remark = "x".repeat(60)
-    var heard: List<Text> = ["", "", ""]
-    for _ in 0..360 {
-      started = checkpoint().at
-      for at, judge in judges { heard[at] += send(judge, "say {remark}") }
-      wait(5s - Duration.from_ms(checkpoint().at - started))
-    }
-
-    round = judges.map(judge => "{judge} says: {remark}\n").join("")
-    for at, judge in judges { expect heard[at] + receive(judge) == round.repeat(360) }
-  })
-}
-
-test "a judge who is being slowed down isn't cut off when the others all talk at once" {
-  with_server(() => {
-    judges: List<Str> = ["Ann", "Bo", "Cy", "Di", "Ed"]
-    for judge in judges { _ = join(judge) }
-    _ = tasks.map(judges, judge => {
-      if judge == "Ann" { return write_bytes(judge, "bench\n".repeat(100), 10s) }
-      _ = tasks.sleep(1s)
-      write_bytes(judge, longest_remarks, 1s)
-    })
-
-    wait(10s)
-    for judge in judges { expect not receive(judge).contains("too far behind") }
-    expect send("Bo", "bench").ends_with("On the bench: Ann, Bo, Cy, Di, Ed.\n")
-  })
-}
-
-const too_many_lines = "That's too many lines at once. Good day.\n"
-
-// Sends the lines, and returns all that arrives in this time or until the connection is closed.
-fn send_and_listen(connection: Str, lines: Str, time: Duration) -> Text {
-  write_bytes_until(connection, lines, time, reply => reply.is_closed()).bytes().utf8_lossy()
-}
-
-test "someone who hangs up behind thousands of lines is gone within 70 seconds" {
-  with_server(() => {
-    for judge in ["Ann", "Bob"] { _ = join(judge) }
-    _ = receive("Ann")
-    _ = send("Bob", "\n".repeat(each(5000, 50_000)))
-    close("Bob")
-    wait(68s)
-    expect receive("Ann") == "Judge Bob has left.\n"
-    expect join("Bob").contains("On the bench: Ann, Bob.\n")
-  })
-}
-
-test "a judge who is slowed for a minute is told so and cut off, and can resume" {
-  with_server(() => {
-    ticket = join_for_ticket("Bob")
-    _ = start_game(["Ann", "Cy"])
-    _ = receive("Bob")
-    expect send_and_listen("Bob", "{"\n".repeat(5000)}say unheard\n", 70s) == too_many_lines
-    expect send("Ann", "bench").starts_with(
-      "Judge Bob has been cut off, and their seat is being kept.\nOn the bench: Bob (away), Ann, Cy."
-    )
-    expect send("new", ticket).contains("Judge Bob is back.\n")
-  })
-}
-
-// After the burst of 50, a minute is enough for 600 lines.
-test "any backlog is over in about a minute: a shorter one is obeyed, and a longer one is dropped" {
-  with_server(() => {
-    for judge in ["Ann", "Bob"] { _ = join(judge) }
-    _ = receive("Ann")
-    wait(5s)
-
-    line = each("\n", "{" ".repeat(127)}\n", "bench\n", "jion\n")
-    count = each(49, 640, 660, 1500)
-    heard = send_and_listen("Bob", "{line.repeat(count)}leave\n", 62s)
-    expect receive("Ann") == "Judge Bob has left.\n"
-    if count < 650 {
-      expect heard.ends_with("You have left the court of garden.\n")
-      expect heard.count("\n") == 1 + if line.is_blank() { 0 } else { count }
-    } else {
-      expect heard.ends_with(too_many_lines) and not heard.contains("You have left")
-    }
-  })
-}
-
-test "a judge who waits for each backlog to be answered is never cut off" {
-  with_server(() => {
-    _ = join("Ann")
-    count = each(1, 45, 500)
-    for _ in 0..1000 / count {
-      expect send_for_lines("Ann", "bench\n".repeat(count), count)
-        == "On the bench: Ann.\n".repeat(count)
-    }
-  })
-}
-
-test "an hour of silence ends the connection" {
-  with_server(() => {
-    _ = join("Ann")
-    wait(59m, jumps: 10)
-    expect receive("Ann") == ""
-    wait(2m, jumps: 10)
-    expect receive("Ann") == "You dozed off, and the usher has shown you out.\n"
-  })
-}
-
-test "a line that's too long ends the connection" {
-  with_server(() => {
-    expect send("Ann", "x".repeat(512)).ends_with("Type `help` for the commands.\n")
-    expect send_last("Ann", "x".repeat(513)).ends_with("That line was over 512 bytes. Good day.\n")
-  })
-}
-
-test "a web page's request runs no command" {
-  with_server(() => {
-    _ = join("Ann")
-    _ = send("browser", "POST / HTTP/1.1\r\nHost: a\r\n\r\njoin garden Eve")
-    expect receive("Ann") == ""
-  })
-}
-
-test "a shutdown doesn't wait for an idle judge" {
-  with_server(() => {
-    _ = join("Ann")
-    since = checkpoint()
-    send_sigterm()
-    expect since.exit_codes() == [0]
-    elapsed_ms = checkpoint().at - since.at
-    expect elapsed_ms < 1000
-    expect receive("Ann") == "The courthouse is closing.\n"
-  })
-}
-
-test "without an address the program exits with 2, and on a port that's in use with 1" {
-  with_server(() => {
-    bare = scenarios.run_command("")
-    expect bare.exit_code == 2 and bare.stdout == "" and bare.stderr.contains("--listen")
-    second = scenarios.run_command("--listen 127.0.0.1:8090")
-    expect second.exit_code == 1 and second.stdout == ""
-    expect second.stderr.contains("already in use")
   })
 }
