@@ -3,8 +3,8 @@ import tasks
 import server/scenarios { checkpoint, close, send_sigterm, wait, write_bytes }
 import ./facts { Side }
 import ./scenes/helpers {
-  StartedGame, between, join, join_for_ticket, order_of_turns, outline, play_out, receive, send,
-  send_last, sit_alone, start_game,
+  StartedGame, between, join, join_for_ticket, order_of_turns, play_out, receive, send, send_last,
+  start_game,
 }
 
 with scenarios
@@ -294,18 +294,6 @@ test "a judge has two minutes, and then three calls for the clerk take just that
   })
 }
 
-test "until the clerk is called, a judge may ponder and rule however long they've taken" {
-  with_server(() => {
-    order = start_game(["Ann", "Bob", "Cy"]).order
-    wait(each(3m, 11m, 50m), jumps: 10)
-    expect send(order[0], "ponder A plaintiff").ends_with(nothing_entered)
-    expect send(order[0], "{each("rule", "overturn")} A plaintiff").contains("\n  Entered:    #1 ")
-    _ = receive(order[2])
-    expect send(order[2], "clerk")
-      == "Refused: Judge {order[1]} may think for another 120 seconds.\n"
-  })
-}
-
 test "the clerk takes every turn of a judge who has left" {
   with_server(() => {
     order = start_game(["Ann", "Bo", "Cy"]).order
@@ -479,292 +467,6 @@ test "talking and resuming buy a judge no time, and the next turn has its own tw
     wait(1s)
     expect send(order[1], "clerk").contains("The clerk, sitting in for Judge {order[0]},")
     expect send(order[1], "clerk").ends_with("may think for another 120 seconds.\n")
-  })
-}
-
-// ## Magistrates
-
-const full_roll_call = "On the bench: Ann, Owl (bold magistrate), Mole (timid magistrate)."
-
-test "help and the rules tell of magistrates" {
-  with_server(() => {
-    help = send("Ann", "help")
-    expect help.contains("\nappoint NAME ") and help.contains("\ndismiss NAME ")
-    expect send("Ann", "rules").contains("ruling that leaves it the greatest lead")
-  })
-}
-
-test "an appointment is announced as a join is, without a key" {
-  with_server(() => {
-    _ = join("Ann")
-    expect send("Ann", "appoint Owl").lines() == [
-      "Judge Owl is appointed as a bold magistrate. On the bench: Ann, Owl (bold magistrate).",
-      "A game takes 3 to 5 judges. Type `appoint NAME` to add a magistrate.",
-    ]
-    expect send("Ann", "appoint Mole timid").lines() == [
-      "Judge Mole is appointed as a timid magistrate. {full_roll_call}",
-      "Type `start` when everyone is here.",
-    ]
-    expect send("Ann", "bench") == "{full_roll_call}\n"
-  })
-}
-
-test "an appointment is refused as a join is" {
-  with_server(() => {
-    expect send("Ann", "appoint Owl").ends_with("Refused: First type `join COURT NAME`.\n")
-    _ = sit_alone()
-    for name in ["owl", "ANN"] {
-      expect send("Ann", "appoint {name}")
-        == "Refused: That court already has a judge of that name.\n"
-    }
-
-    for line in ["appoint", "appoint Toad sleepy", "appoint Toad bold timid"] {
-      expect send("Ann", line)
-        == "Refused: Type it as `appoint NAME`, `appoint NAME bold` or `appoint NAME timid`.\n"
-    }
-
-    expect send("Ann", "appoint Toad:") == "Refused: A name is 1 to 16 letters or digits.\n"
-    _ = send("Ann", "appoint Toad\nappoint Wren")
-    expect send("Ann", "appoint Newt") == "Refused: That bench is full.\n"
-    _ = send("Ann", "start")
-    expect send("Ann", "appoint Newt") == "Refused: That court is in the middle of a game.\n"
-  })
-}
-
-test "anyone in the court can dismiss a magistrate, but only between games" {
-  with_server(() => {
-    _ = sit_alone()
-    for name in ["Ann", "Toad", "Owl!"] {
-      expect send("Ann", "dismiss {name}") == "Refused: No magistrate has that name.\n"
-    }
-
-    expect send("Ann", "dismiss") == "Refused: Type it as `dismiss NAME`.\n"
-    expect send("Ann", "dismiss MOLE")
-      == "Judge Mole steps down. On the bench: Ann, Owl (bold magistrate).\n"
-    expect send("Ann", "start").starts_with("Refused: A game takes at least 3 judges.")
-
-    _ = join("Bob")
-    expect send("Bob", "dismiss Owl") == "Judge Owl steps down. On the bench: Ann, Bob.\n"
-    _ = send("Bob", "appoint Owl\nstart")
-    for name in ["Owl", "Toad"] {
-      expect send("Bob", "dismiss {name}") == "Refused: That court is in the middle of a game.\n"
-    }
-  })
-}
-
-test "on a full bench, the magistrate appointed last makes room for a person with a new name" {
-  with_server(() => {
-    _ = sit_alone()
-    _ = send("Ann", "appoint Toad\nappoint Wren")
-    expect send("Bob", "join garden Wren").ends_with("already has a judge of that name.\n")
-    expect receive("Ann") == ""
-
-    _ = join("Bob")
-    staying = "Ann, Owl (bold magistrate), Mole (timid magistrate), Toad (bold magistrate)"
-    expect receive("Ann").lines() == [
-      "Judge Wren steps down. On the bench: {staying}.",
-      "Judge Bob joins the court of garden. On the bench: {staying}, Bob.",
-      "Type `start` when everyone is here.",
-    ]
-    _ = join("Cy")
-    expect receive("Ann").starts_with("Judge Toad steps down.")
-  })
-}
-
-test "when five people join and appoint at once, people get every seat" {
-  with_server(() => {
-    _ = sit_alone()
-    _ = simulate(only: [], () => tasks.map_index(5, i => {
-      send("judge{i}", "join garden judge{i}\nappoint stooge{i}")
-    }))
-
-    _ = receive("Ann")
-    bench = send("Ann", "bench")
-    expect bench.count(", judge") == 4 and not bench.contains("magistrate")
-  })
-}
-
-test "one person plays whole games, and gets the verdicts in order and then one docket" {
-  with_server(() => {
-    _ = sit_alone()
-    var places = Set<Int>()
-    while places.size < 3 {
-      var heard = send("Ann", "start")
-      expect heard.starts_with("\nAll rise! ")
-        and heard.lines()[2].starts_with("Your secret clients")
-      order = order_of_turns(heard)
-      expect order.sorted() == ["Ann", "Mole", "Owl"]
-
-      var expected = List<Text>()
-      for turn in 0..18 {
-        if order[turn % 3] == "Ann" {
-          places.add(turn % 3)
-          expect outline(heard) == expected + ["Turn {turn + 1} of 18"]
-          expected = []
-          heard = send("Ann", "rule a plaintiff")
-          if heard.starts_with("Refused: That contradicts") {
-            heard = send("Ann", "rule a defendant")
-          }
-        }
-
-        expected += ["Judge {order[turn % 3]}", "#{turn + 1}"]
-      }
-
-      expect outline(heard) == expected + ["scores"]
-      expect order.all(judge => heard.contains("\nJudge {judge}: "))
-    }
-  })
-}
-
-test "a magistrate rules straight after the clerk" {
-  with_server(() => {
-    _ = join("Ann")
-    _ = send("Bob", "join garden Bob\nappoint Owl")
-    while not send("Ann", "start").contains("order: Bob, Owl, Ann.") {
-      play_out(["Ann", "Bob"])
-      _ = receive("Bob")
-    }
-
-    var heard = ""
-    if each(true, false) {
-      _ = send("Bob", "leave")
-      heard = receive("Ann")
-      expect heard.starts_with("Judge Bob has left.\n\nThe clerk, ")
-    } else {
-      wait(2m)
-      heard = send("Ann", "clerk")
-    }
-
-    expect outline(heard)
-      == ["The clerk, sitting in for Judge Bob,", "#1", "Judge Owl", "#2", "Turn 3 of 18"]
-    expect send("Ann", "clerk") == "Refused: Judge Ann may think for another 120 seconds.\n"
-  })
-}
-
-test "a game whose only person is cut off waits an hour at their turn" {
-  with_server(() => {
-    ticket = sit_alone()
-    _ = send("Ann", "start")
-    docket = send("Ann", "docket")
-    close("Ann")
-    wait(1s)
-    if each(true, false) {
-      wait(59m, jumps: 10)
-      expect send("Ann", ticket).ends_with("Judge Ann is back.\n{docket}")
-    } else {
-      wait(62m, jumps: 10)
-      expect send_last("Ann", ticket).ends_with("No seat is being kept for that key.\n")
-    }
-  })
-}
-
-test "magistrates don't keep a court open" {
-  with_server(() => {
-    _ = sit_alone()
-    _ = send("Ann", each("start\nleave", "leave", "quit"))
-    expect join("Cy").contains("On the bench: Cy.\n")
-    expect send("Cy", "record").starts_with("Refused: No game")
-  })
-}
-
-test "after a game, an appointment ends a kept seat as a join does, and a dismissal doesn't" {
-  with_server(() => {
-    _ = sit_alone()
-    _ = send("Bo", "join garden Bo\nappoint Toad\nstart")
-    close("Ann")
-    while not send("Bo", "clerk").contains("The court rises") { wait(2m) }
-
-    expect send("Bo", "appoint Owl").ends_with("already has a judge of that name.\n")
-    if each(true, false) {
-      expect send("Bo", "dismiss Toad").contains("On the bench: Ann (away), Owl")
-    }
-
-    expect send("Bo", "appoint Wren").contains("On the bench: Owl")
-  })
-}
-
-// ## Pondering
-
-const nothing_entered = "Nothing has been entered. It's still your turn.\n"
-
-test "help lists pondering, which is refused as overturning is" {
-  with_server(() => {
-    expect send("Ann", "help").contains("\nponder A Agnes ")
-    expect send("Ann", "ponder A plaintiff") == "Refused: First type `join COURT NAME`.\n"
-    _ = join("Ann")
-    no_game = "Refused: No game is under way. Type `start` to begin one.\n"
-    expect send("Ann", "ponder A plaintiff") == no_game
-
-    order = start_game(["Bo", "Cy"]).order
-    _ = receive("Ann")
-    expect send(order[1], "ponder A plaintiff") == "Refused: It's Judge {order[0]}'s turn.\n"
-    expect send(order[0], "ponder D plaintiff")
-      == "Refused: No case on the docket has that letter.\n"
-    expect send(order[0], "ponder A") == "Refused: Type it as `ponder LETTER WINNER`.\n"
-
-    play_out(["Ann", "Bo", "Cy"])
-    _ = receive("Ann")
-    expect send("Ann", "ponder A plaintiff") == no_game
-  })
-}
-
-test "pondering changes no page, nobody else hears of it, and overturning gives everyone its verdict" {
-  with_server(() => {
-    order = start_game(["Ann", "Bo", "Cy"]).order
-    pages = send(order[0], "docket\nrecord\nbench")
-    shown = send(order[0], "ponder b plaintiff")
-    expect send(order[0], "ponder a defendant\nponder c plaintiff").count(nothing_entered) == 2
-    expect send(order[0], "docket\nrecord\nbench") == pages
-    expect order.all(judge => receive(judge) == "")
-
-    verdict = shown.lines()[..2].map(line => "\n{line[2..]}").join("") + "\n\n"
-    expect send(order[0], "overturn b plaintiff").starts_with(verdict)
-    expect order[1..].all(judge => receive(judge).starts_with(verdict))
-  })
-}
-
-test "pondering stops before the turn of a judge who has left" {
-  with_server(() => {
-    order = start_game(["Ann", "Bo", "Cy"]).order
-    shown = send(order[0], "ponder b plaintiff")
-    _ = send(order[1], "leave")
-    expect send(order[0], "ponder b plaintiff") == "Judge {order[1]} has left.\n{shown}"
-  })
-}
-
-test "pondering stops before a magistrate's turn" {
-  with_server(() => {
-    _ = sit_alone()
-    turn = between(send("Ann", "start"), "=== Turn ", " ").to_int() else panic("no number")
-    expect outline(send("Ann", "ponder a defendant").replace("? ", ""))
-      == ["Judge Ann", "#{turn}", "Turn {turn + 1} of 18"]
-  })
-}
-
-test "pondering buys a judge no time" {
-  with_server(() => {
-    order = start_game(["Ann", "Bo", "Cy"]).order
-    wait(119s)
-    expect send(order[1], "clerk").ends_with("may think for another 1 second.\n")
-    expect send(order[0], "ponder a plaintiff").ends_with(nothing_entered)
-    wait(2s)
-    expect send(order[1], "clerk").starts_with("\nThe clerk, sitting in for Judge {order[0]},")
-  })
-}
-
-test "when every judge ponders and rules at once, each is shown only their own ruling, as it's then made" {
-  with_server(() => {
-    order = start_game(["Ann", "Bo", "Cy"]).order
-    lines = "ponder a plaintiff\noverturn a plaintiff"
-    replies = simulate(only: [], () => tasks.map(order, judge => send(judge, lines)))
-
-    expect replies[0].count(nothing_entered) == 1
-    for seat, reply in replies {
-      if not reply.contains(nothing_entered) { continue }
-      verdict = between(reply, "? ", "? Reputation").replace("? ", "")
-      expect reply.count(nothing_entered) == 1
-      expect verdict.starts_with("Judge {order[seat]} finds") and reply.contains("\n{verdict}\n")
-    }
   })
 }
 
