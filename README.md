@@ -126,7 +126,7 @@ That a connection is in its court once, that a judge who rules has a seat in the
 - That magistrates keep no court open.
 - How long a seat or a deserted court is kept after a game or a hang-up, and the server's limits, including those on lines and memory.
 
-The tests in src/main.tests run the server on a simulated network, including players who act at once. One follows the clients and keys through leaving, resuming and a second game. test/run.py plays 60 games at once on the built server, and checks the citations, refusals, reversals, records, scores and every ruling that could be pondered against a referee of its own, and that the games were dealt differently. In 60 more, with up to four magistrates, the referee checks each of their choices. test/crowd.py fills a small server with connections that never read, and checks that it doesn't run out of memory. test/deserted.py does so with deserted games as well, made before or after the people arrive, and checks that everyone who's admitted stays. slow/floods.py, which is run by hand, floods the built server over real sockets and waits out its limits.
+The tests in src/scenes/ run the server on a simulated network, including players who act at once. One follows the clients and keys through leaving, resuming and a second game. test/run.py plays 60 games at once on the built server, and checks the citations, refusals, reversals, records, scores and every ruling that could be pondered against a referee of its own, and that the games were dealt differently. In 60 more, with up to four magistrates, the referee checks each of their choices. test/crowd.py fills a small server with connections that never read, and checks that it doesn't run out of memory. test/deserted.py does so with deserted games as well, made before or after the people arrive, and checks that everyone who's admitted stays. slow/floods.py, which is run by hand, floods the built server over real sockets and waits out its limits.
 
 ## The code
 | In src/ | Has |
