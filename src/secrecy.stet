@@ -295,7 +295,6 @@ pub fn leaving_keeps_secrets(
 
   from_a: Reply = :sent(a.leave(visitor, now))
   from_b: Reply = :sent(b.leave(visitor, now))
-  prove are_same_members(a.members, b.members)
   proof keys_are_ignored(a, b)
   proof same_run(a, b)
   prove magistrate_chose_otherwise(a, b) or are_alike(a, b)
@@ -464,14 +463,12 @@ fn clerk_keeps_secrets(
   proved require are_alike(a, b)
   claim result
 
-  proof keys_are_ignored(a, b)
   from_a = reply_to_act(edit a, visitor, :call_clerk, now)
   from_b = reply_to_act(edit b, visitor, :call_clerk, now)
   prove (from_a is :sent(_)) == (from_b is :sent(_))
   prove if from_a is :refused(one) and from_b is :refused(other) { one == other }
   proof keys_are_ignored(a, b)
   proof same_run(a, b)
-  prove magistrate_chose_otherwise(a, b) or are_alike(a, b)
   proof same_announcement(listener, a, b)
   proof_only(gave_only_choices_away(listener, a, from_a, b, from_b))
 }
@@ -548,10 +545,12 @@ fn starting_keeps_secrets(
     from_a is :sent(_) and from_b is :sent(_) and not played_on_from_same_game(a, b)
   proof same_members_stay((old a).members, (old b).members)
   prove (from_a is :sent(_)) == (from_b is :sent(_))
+  prove if from_a is :refused(one) and from_b is :refused(other) { one == other }
   proof same_run(a, b)
   proof same_announcement(listener, a, b)
   prove if from_a is :sent(letters) { a.announces(:opening, letters) }
   prove if from_b is :sent(letters) { b.announces(:opening, letters) }
+  prove drew_other_games or magistrate_chose_otherwise(a, b) or are_alike(a, b)
 
   proof_only(drew_other_games or gave_only_choices_away(listener, a, from_a, b, from_b))
 }
