@@ -138,6 +138,22 @@ test "one person plays whole games, and gets the verdicts in order and then one 
   })
 }
 
+// At most two rulings come before Ann's first turn, and she has the reputation to overturn both.
+test "the first game in README.md can be played as it says, on one deal after another" {
+  with_server(() => {
+    for game in 0..60 {
+      ann = "Ann{game}"
+      opening = send(ann, "join garden Ann\nappoint Owl\nappoint Mole timid\nstart")
+      expect opening.contains("\nAll rise! ") and opening.contains("\nYour turn. ")
+      expect send(ann, "ponder A plaintiff")
+        .ends_with("\nNothing has been entered. It's still your turn.\n")
+      reply = send(ann, "overturn A plaintiff")
+      expect reply.starts_with("\nJudge Ann finds for ") and reply.contains("\nYour turn. ")
+      _ = send(ann, "leave")
+    }
+  })
+}
+
 test "a magistrate rules straight after the clerk" {
   with_server(() => {
     _ = join("Ann")
